@@ -1,0 +1,100 @@
+// A pick, and the line of text that stands for it in an event's file and in a sheet.
+import time
+import unicode
+
+// A station's or a channel's code. It has to fit in one column of a sheet.
+pub type Code = Text where is_code(it), "has to be ASCII, with no space or #"
+
+// How much a pick counts in the fit. A pick of weight 0 gets a residual, but doesn't move the
+// origin.
+pub type Weight = Thousandths where 0 <= it <= 1
+
+type Thousandths = Decimal(3)
+
+pub table Phase | letter: Str {
+  p             | "P"
+  s             | "S"
+}
+
+// What makes a pick the same pick after its time or its weight has been edited.
+pub data PickId { station: Code, channel: Code, phase: Phase }
+
+pub data Pick { id: PickId, time: Moment, weight: Weight }
+
+pub table Malformed | message: Str {
+  columns           | "expected a station, a channel, a phase, a time and a weight"
+  code              | "a station's or a channel's code has to be ASCII"
+  phase             | "the phase has to be P or S"
+  time              | "the time has to look like 2027-01-07T08:15:03.250Z"
+  weight            | "the weight has to be from 0 to 1, with at most three decimals"
+}
+
+pub type Line = blank | pick(Pick) | malformed(Malformed)
+
+// Why an event's file can't be read.
+pub data BadEvent { line_number: Int, message: Text }
+
+fn is_code(text: Str) -> Bool {
+  not text.is_empty() and text.bytes.all(byte => byte is '!'..='~' and byte != '#')
+}
+
+pub fn PickId.label(self) -> Text { "{@station} {@channel} {@phase.letter}" }
+
+// Reads one line. A comment runs from # to the end of the line.
+pub fn read_line(line: Str) -> Line {
+  (content, _) = line.cut('#')
+  if content.is_blank() { return :blank }
+
+  pick = read_pick(content) catch reason { return :malformed(reason) }
+  :pick(pick)
+}
+
+fn read_pick(content: Str) -> Pick {
+  [station, channel, letter, time_text, weight_text] =
+    content.words().list() else fail Malformed.columns
+
+  id = PickId {
+    station: Code.of(station) else fail Malformed.code,
+    channel: Code.of(channel) else fail Malformed.code,
+    phase: Phase.all.first_where(phase => phase.letter == letter) else fail Malformed.phase,
+  }
+
+  // An origin comes before its picks, and a time before the year 0 couldn't be printed.
+  arrival = time.parse(time_text) else fail Malformed.time
+  if time.date(arrival).year == 0 { fail Malformed.time }
+
+  weight = Thousandths.read(weight_text) else fail Malformed.weight
+  Pick { id, time: arrival, weight: Weight.of(weight) else fail Malformed.weight }
+}
+
+// Reads an event's file, in which no two picks may have the same id.
+pub fn read_event(text: Str) -> List<Pick> {
+  var picks = List<Pick>(), seen = Set<PickId>()
+  for index, line in text.trim_prefix("\u{feff}").lines() {
+    line_number = index + 1
+    match read_line(line) {
+      :blank => {}
+      :malformed(reason) => fail BadEvent { line_number, message: reason.message }
+      :pick(pick) => {
+        if seen.has(pick.id) {
+          fail BadEvent { line_number, message: "{pick.id.label()} is picked twice" }
+        }
+
+        seen.add(pick.id)
+        picks.push(pick)
+      }
+    }
+  }
+
+  picks
+}
+
+pub fn Pick.cells(self) -> List<Text> {
+  [@id.station, @id.channel, @id.phase.letter, time.format(@time), "{@weight}"]
+}
+
+// Writes a heading and then a line for each pick, which `read_event` reads back.
+pub fn write(picks: [Pick]) -> Text {
+  heading: List<Text> = ["# station", "channel", "phase", "time", "weight"]
+  unicode.format_table([heading] + picks.map(pick => pick.cells()), [])
+}

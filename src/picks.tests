@@ -1,0 +1,50 @@
+fn reason_for(line: Str) -> Malformed? {
+  if read_line(line) is :malformed(reason) { reason } else { none }
+}
+
+test "a line is read whatever its spacing, offset and comment" {
+  :pick(pick) = read_line(" ALD\tHHZ  S 1970-01-01T01:00:02.25+01:00 0.125# emergent")
+    else panic("that's a pick")
+
+  expect pick.id == PickId { station: "ALD", channel: "HHZ", phase: :s }
+  expect pick.time == Moment.from_ms(2250) and pick.weight == 0.125
+}
+
+expect read_line(each("", " \t", "# ALD HHZ P 2027-01-07T08:15:03Z 1")) == :blank
+
+test "a malformed line says which column is wrong" {
+  expect reason_for("ALD HHZ P 2027-01-07T08:15:03Z") == :columns
+  expect reason_for("ALD HHZ P 2027-01-07T08:15:03Z 1 1") == :columns
+  expect reason_for("ÅLD HHZ P 2027-01-07T08:15:03Z 1") == :code
+  expect reason_for("ALD HHZ Pn 2027-01-07T08:15:03Z 1") == :phase
+
+  bad_time = each("08:15:03", "2027-02-30T08:15:03Z", "2027-01-07T08:15:03", "0000-01-01T00:00:00Z")
+  expect reason_for("ALD HHZ P {bad_time} 1") == :time
+
+  bad_weight = each("-0.1", "1.001", "0.0001", "nan", "heavy")
+  expect reason_for("ALD HHZ P 2027-01-07T08:15:03Z {bad_weight}") == :weight
+}
+
+test "an event's file is refused at its first bad line" {
+  line = "ALD HHZ P 2027-01-07T08:15:03Z 1\r\n"
+  expect read_event("\u{feff}{line}").size == 1
+  expect read_event("# event 7\n{line}oops") fails BadEvent { line_number: 3, .. }
+  expect read_event("{line}{line}") fails BadEvent {
+    line_number: 2,
+    message: "ALD HHZ P is picked twice",
+  }
+}
+
+// From the start of the year 1 to the end of 9999.
+type Micros = Int where -62_135_596_800_000_000 <= it < 253_402_300_800_000_000
+
+test "picks that are written read back the same" (drawn: List<(Phase, Micros, Weight)>) {
+  var picks = List<Pick>()
+  for index, (phase, micros, weight) in drawn {
+    id = PickId { station: "NC.S{index}", channel: "HHZ", phase }
+    arrival = Moment.checked_from_micros(micros) else panic("that's in range")
+    picks.push(Pick { id, time: arrival, weight })
+  }
+
+  expect read_event(write(picks)) == picks
+}
