@@ -9,7 +9,7 @@ pub type Code = Text where is_code(it), "has to be ASCII, with no space or #"
 // origin.
 pub type Weight = Thousandths where 0 <= it <= 1
 
-type Thousandths = Decimal(3)
+pub type Thousandths = Decimal(3)
 
 pub table Phase | letter: Str {
   p             | "P"

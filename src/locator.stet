@@ -1,0 +1,230 @@
+// Finds the origin with the least weighted sum of squared residuals, by Geiger's method with
+// Levenberg-Marquardt damping.
+import math { tau }
+import vectors { Vec3, vec3 }
+import extra/dual { Dual, Elementary }
+import ./earth { Place }
+import ./picks { Phase, Pick }
+import ./stations { Stations }
+import ./velocity { max_depth_km }
+
+pub data Network { stations: Stations, model: velocity.Model }
+
+pub data Origin {
+  time: Moment,
+  place: Place,
+  depth_km: F64,
+  rms_seconds: F64,  // weighted
+}
+
+// A residual is rounded once, to the millisecond, so that sums of printed residuals are exact.
+pub type Seconds = Decimal(3)
+
+// An origin has four unknowns, and two stations can't tell which side of them it's on.
+pub const min_arrivals = 4
+pub const min_stations = 3
+
+// Whether there are enough picks with a weight. One phase on two channels is only one arrival.
+pub fn is_locatable(picks: [Pick]) -> Bool {
+  used = picks.filter(pick => pick.weight > 0)
+  Set.of(used.map(pick => (pick.id.station, pick.id.phase))).size >= min_arrivals
+    and Set.of(used.map(pick => pick.id.station)).size >= min_stations
+}
+
+// The pick's time, minus the time that the origin predicts for it.
+pub fn Network.residual(self, origin: Origin, pick: Pick) -> Seconds {
+  arrival = @arrival(pick, origin.time)
+  seconds = arrival.delay(@model, origin.place.frame(), [0.0, 0.0, origin.depth_km])
+  Seconds.from_float(seconds, :half_even) else panic("times and speeds have ranges")
+}
+
+// The answer depends only on which picks there are, and not on their order or on any earlier
+// origin.
+pub fn Network.locate(self, picks: [Pick]) -> Origin {
+  require is_locatable(picks)
+
+  used = picks.filter(pick => pick.weight > 0).sorted_by(pick => (pick.time, pick.id.label()))
+  first = used[0]
+  fit = Fit { model: @model, arrivals: used.map(pick => @arrival(pick, first.time)) }
+  best = fit.search(@stations.sensor(first.id).place)
+  offset = Duration.from_float_seconds(best.seconds) else panic("times and speeds have ranges")
+
+  Origin {
+    time: first.time + offset,
+    place: best.place,
+    depth_km: best.depth_km,
+    rms_seconds: best.misfit.sqrt(),
+  }
+}
+
+// A pick as the fit needs it. `seconds` counts from a moment that all of the arrivals share.
+type Arrival { phase: Phase, seconds: F64, weight: F64, point: earth.Point, depth_km: F64 }
+
+fn Network.arrival(self, pick: Pick, since: Moment) -> Arrival {
+  sensor = @stations.sensor(pick.id)
+  Arrival {
+    phase: pick.id.phase,
+    seconds: (pick.time - since).float_seconds(),
+    weight: F64(pick.weight),
+    point: sensor.place.point(),
+    depth_km: sensor.depth_km,
+  }
+}
+
+// The arrival's time less its travel time. `source` is km north and east of the frame, and depth.
+fn Arrival.delay<T: Elementary>(
+  self,
+  model: velocity.Model,
+  frame: earth.Frame,
+  source: [T; 3],
+) -> T {
+  [north, east, depth] = source
+  @seconds - model.travel_time(@phase, frame.distance(north, east, @point), depth, @depth_km)
+}
+
+type Fit { model: read velocity.Model, arrivals: List<Arrival> }
+
+// A source, with the origin time that suits it best and the weighted mean of its squared residuals.
+// `normal` and `downhill` are its normal equations, for a step in km north, east and down.
+type Trial {
+  place: Place,
+  depth_km: F64,
+  seconds: F64,
+  misfit: F64,
+  normal: [Vec3<F64>; 3],
+  downhill: Vec3<F64>,
+}
+
+// The best origin time is the weighted mean of the delays, which leaves three unknowns to solve
+// for.
+fn Fit.trial(self, place: Place, wanted_depth_km: F64) -> Trial {
+  depth_km = wanted_depth_km.clamp(@model.top_km, max_depth_km)  // A source can't be in the air.
+  frame = place.frame()
+  source = Dual.variables([0.0, 0.0, depth_km])
+  delays = @arrivals.map(arrival => arrival.delay(@model, frame, source))
+  total_weight = @arrivals.sum(arrival => arrival.weight)
+
+  var mean = Dual<F64, 3>(0.0)
+  for index, delay in delays { mean += delay * (@arrivals[index].weight / total_weight) }
+
+  zero = vec3(0.0, 0.0, 0.0)
+  var trial = Trial {
+    place,
+    depth_km,
+    seconds: mean.v,
+    misfit: 0.0,
+    normal: [zero; 3],
+    downhill: zero,
+  }
+
+  for index, delay in delays {
+    share = @arrivals[index].weight / total_weight
+    residual = delay - mean
+    slope = vec3(residual.d[0], residual.d[1], residual.d[2])
+    trial.misfit += share * residual.v * residual.v
+    trial.downhill -= slope.scale(share * residual.v)
+    for row in 0..3 { trial.normal[row] += slope.scale(share * residual.d[row]) }
+  }
+
+  trial
+}
+
+// Solves the damped normal equations by Cramer's rule. The step isn't finite if they're singular.
+fn Trial.step(self, damping: F64, depth: Depth) -> Vec3<F64> {
+  north = @normal[0] + vec3(damping, 0.0, 0.0)
+  east = @normal[1] + vec3(0.0, damping, 0.0)
+  (down, pull) = match depth {
+    :free => (@normal[2] + vec3(0.0, 0.0, damping), @downhill.z)
+    :held => (vec3(0.0, 0.0, 1.0), 0.0)
+  }
+
+  scaled = east.cross(down).scale(@downhill.x)
+    + down.cross(north).scale(@downhill.y)
+    + north.cross(east).scale(pull)
+  scaled.scale(1.0 / north.dot(east.cross(down)))
+}
+
+type Depth = free | held
+
+const max_steps = 200
+const settled_km = 1e-6
+const first_damping = 1e-4
+
+// Goes downhill until the steps are too short to matter. It never takes one that fits worse.
+fn Fit.descend(self, start: Trial, depth: Depth) -> Trial {
+  var best = start, damping = first_damping
+  for _ in 0..max_steps {
+    step = best.step(damping, depth)
+    if step.length() < settled_km { break }
+
+    if step.is_finite() {
+      next = @trial(best.place.moved(step.x, step.y), best.depth_km + step.z)
+      if next.misfit < best.misfit {
+        best = next
+        damping /= 3.0
+        continue
+      }
+    }
+
+    damping *= 8.0
+  }
+
+  best
+}
+
+// Depth is the least certain unknown, so it's only freed once the epicenter is close. The free
+// descent can then stall against an interface or the surface, so the epicenter gets a last turn.
+fn Fit.settle(self, place: Place, depth_km: F64) -> Trial {
+  near = @descend(@trial(place, depth_km), :held)
+  @descend(@descend(near, :free), :held)
+}
+
+const ring_starts = 6
+const usual_depth_km = 8.0
+
+// In km below the model's top.
+const start_depths = [
+  0.5, 1.5, 3.0, 5.0, 7.0, 10.0, 13.0, 17.0, 22.0, 28.0, 36.0, 50.0, 100.0, 300.0,
+]
+
+// In km from the best depth so far, since two minima can be as little as 100 m apart.
+const depth_hops = [0.05, 0.1, 0.2, 0.5, 1.0, 2.0, 4.0]
+const max_hop_rounds = 8
+const same_depth_km = 0.005
+
+// The misfit has false minima: on the wrong side of a row of stations, and at depths where a first
+// arrival changes from one ray to another. So this starts from the first station to record the
+// event and from a ring around it, and then from many depths below the best of those.
+fn Fit.search(self, first_station: Place) -> Trial {
+  frame = first_station.frame()
+  radius = @arrivals.sum(arrival => frame.distance(0.0, 0.0, arrival.point)) / F64(@arrivals.size)
+  depth_km = @model.top_km + usual_depth_km
+
+  var best = @settle(first_station, depth_km)
+  for index in 0..ring_starts {
+    angle = tau * F64(index) / F64(ring_starts)
+    best.keep_better(
+      @settle(first_station.moved(radius * angle.cos(), radius * angle.sin()), depth_km)
+    )
+  }
+
+  for below_top in start_depths {
+    best.keep_better(@settle(best.place, @model.top_km + below_top))
+  }
+
+  for _ in 0..max_hop_rounds {
+    from = best
+    for hop in depth_hops {
+      best.keep_better(@settle(from.place, from.depth_km - hop))
+      best.keep_better(@settle(from.place, from.depth_km + hop))
+    }
+
+    if (best.depth_km - from.depth_km).abs() < same_depth_km { break }
+  }
+
+  best
+}
+
+fn Trial.keep_better(edit self, other: Trial) {
+  if other.misfit < @misfit { self = other }
+}
