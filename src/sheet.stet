@@ -1,0 +1,111 @@
+// The sheet that the analyst edits: what makes it acceptable, and the comments that say why it
+// isn't.
+import time
+import ./locator { min_arrivals, min_stations }
+import ./picks { Line, Malformed, Pick, PickId }
+import ./stations { Stations }
+
+const instructions = """
+  # Edit a pick, delete its line to drop it, or add a line. Then save and close.
+  # A weight is from 0 (not used) to 1 (full). To cancel, delete every pick.
+  #
+
+  """
+
+// Begins each comment of ours, so that it can be told from the analyst's and cleared.
+const marker = "# REFUSED: "
+
+pub type Verdict =
+  | accepted(List<Pick>)
+  | refused(Text)  // the sheet to reopen
+  | emptied
+
+// What's wrong with one line.
+type Problem = malformed(Malformed) | unknown_channel(PickId) | before_p(Pick) | repeated
+
+pub fn write(event: [Pick]) -> Text { instructions + picks.write(event) }
+
+pub fn judge(text: Str, stations: Stations) -> Verdict {
+  texts = lines_without_refusals(text)
+  lines = texts.map(line => picks.read_line(line))
+  problems = List.filled_by(lines.size, at => problem_at(lines, at, stations))
+  if problems.any(problem => problem is not none) {
+    return :refused(join_lines(with_comments(texts, problems, stations)))
+  }
+
+  edited = lines.filter_map(line => if line is :pick(pick) { pick } else { none })
+  if edited.is_empty() { return :emptied }
+  if not locator.is_locatable(edited) {
+    reason =
+      "an origin needs {min_arrivals} arrivals with a weight above 0, at {min_stations} stations"
+    return :refused("{marker}{reason}\n{join_lines(texts)}")
+  }
+
+  :accepted(edited)
+}
+
+fn problem_at(lines: [Line], at: Size, stations: Stations) -> Problem? {
+  require at < lines.size
+
+  pick = match lines[at] {
+    :blank => return none
+    :malformed(reason) => return :malformed(reason)
+    :pick(found) => found
+  }
+
+  if not stations.lists(pick.id) { return :unknown_channel(pick.id) }
+  if pick.id.phase == :s and later_p(lines, pick) is some(p) { return :before_p(p) }
+  if lines[..at].any(line => line is :pick(earlier) and earlier.id == pick.id) { return :repeated }
+  none
+}
+
+// Finds a P that comes after this pick at its station, on any channel and with any weight.
+fn later_p(lines: [Line], pick: Pick) -> Pick? {
+  for line in lines {
+    :pick(other) = line else continue
+    if other.time > pick.time and other.id.phase == :p and other.id.station == pick.id.station {
+      return other
+    }
+  }
+
+  none
+}
+
+fn Problem.message(self, stations: Stations) -> Text {
+  match self {
+    :malformed(reason) => reason.message
+    :unknown_channel(id) => {
+      known = stations.channels_at(id.station).join(", ")
+      hint = if known.is_empty() { "no station {id.station}" } else { "{known} at {id.station}" }
+      "channel {id.channel} isn't in the station list, which has {hint}"
+    }
+    :before_p(p) => "this S comes before the P on {p.id.channel} at {time.format(p.time)}"
+    :repeated => "an earlier line has this station, channel and phase"
+  }
+}
+
+fn with_comments(texts: [Text], problems: [Problem?], stations: Stations) -> List<Text> {
+  require texts.size == problems.size
+
+  List.filled_by(texts.size, at => match problems[at] {
+    some(problem) => "{texts[at]}  {marker}{problem.message(stations)}"
+    none => texts[at]
+  })
+}
+
+// The sheet's lines, less the comments from an earlier refusal.
+fn lines_without_refusals(text: Str) -> List<Text> {
+  var kept = List<Text>()
+  for line in text.trim_prefix("\u{feff}").lines() {
+    (before, refusal) = line.cut_text(marker)
+    if refusal is none {
+      kept.push(line)
+    } else if not before.is_blank() {
+      kept.push(before.trim_end())
+    }
+  }
+
+  kept
+}
+
+fn join_lines(lines: [Text]) -> Text { lines.join("\n") + "\n" }

@@ -1,0 +1,105 @@
+import ./picks { Phase }
+import ./samples { event, network }
+
+// Enough picks to locate, at stations that the tests below leave alone.
+const base = """
+  COL HHZ P 2027-01-07T08:15:03Z 1
+  COL HHN S 2027-01-07T08:15:05Z 1
+  DRU HHZ P 2027-01-07T08:15:04Z 1
+  EGG HHZ P 2027-01-07T08:15:08Z 1
+
+  """
+
+fn verdict(text: Str) -> Verdict { judge(text, network().stations) }
+
+test "a sheet that isn't edited gives back the event's picks" {
+  expect verdict(each("", "\u{feff}") + write(event())) == :accepted(event())
+}
+
+test "an S before its station's P gets a comment, across channels and at weight 0" {
+  s = "ALD HHN S 2027-01-07T08:15:01.999999Z 0  # emergent"
+  p = "ALD HHZ P 2027-01-07T08:15:02Z 1"
+  comment = "# REFUSED: this S comes before the P on HHZ at 2027-01-07T08:15:02.000Z"
+  expect verdict("{s}\n{base}{p}") == :refused("{s}  {comment}\n{base}{p}\n")
+}
+
+test "an S may tie with its P, come before another station's, or have no P" {
+  expect verdict("{base}ALD HHN S 2027-01-07T08:15:01Z 1") is :accepted(_)
+  expect verdict("{base}DRU HHN S 2027-01-07T08:15:04Z 1") is :accepted(_)
+}
+
+table Mistake | line: Str                          | comment: Str {
+  channel     | "ALD BHZ P 2027-01-07T08:15:02Z 1" | "channel BHZ isn't in the station list, which has HHZ, HHN at ALD"
+  station     | "XYZ HHZ P 2027-01-07T08:15:02Z 0" | "channel HHZ isn't in the station list, which has no station XYZ"
+  repeated    | "COL HHZ P 2027-01-07T08:15:02Z 1" | "an earlier line has this station, channel and phase"
+  weight      | "ALD HHZ P 2027-01-07T08:15:02Z 4" | "the weight has to be from 0 to 1, with at most three decimals"
+}
+
+test "each other mistake gets its comment, and only once" {
+  mistake = each(Mistake.all)
+  reopened = "{base}{mistake.line}  # REFUSED: {mistake.comment}\n"
+  expect verdict(base + mistake.line) == :refused(reopened)
+  expect verdict(reopened) == :refused(reopened)
+}
+
+test "a comment goes away once its line is mended" {
+  :refused(first) = verdict("{base}ALD BHZ P 2027-01-07T08:15:02Z 1\noops") else panic("refused")
+  :refused(second) = verdict(first.replace("ALD BHZ", "ALD HHZ")) else panic("still refused")
+  expect second.count(marker) == 1 and second.contains("08:15:02Z 1\noops  {marker}")
+  expect verdict(second.replace("oops", "")) is :accepted(_)
+}
+
+test "too few picks get a comment at the top, and none at all cancel" {
+  few = base.replace("EGG", "# EGG")
+  reopened = "# REFUSED: an origin needs 4 arrivals with a weight above 0, at 3 stations\n{few}"
+  expect verdict(few) == :refused(reopened)
+  expect verdict(reopened) == :refused(reopened)
+  expect verdict(each("", "\n# nothing\n")) == :emptied
+}
+
+// Few values, so that lines often share a station or a time. XYZ and BHZ aren't listed.
+table Station | code: Str {
+  ald         | "ALD"
+  brk         | "BRK"
+  xyz         | "XYZ"
+}
+
+table Channel | code: Str {
+  hhz         | "HHZ"
+  hhn         | "HHN"
+  bhz         | "BHZ"
+}
+
+type Second = Int where 0 <= it <= 3
+data Entry { station: Station, channel: Channel, phase: Phase, second: Second }
+
+fn Entry.line(self) -> Text {
+  "{@station.code} {@channel.code} {@phase.letter} 2027-01-07T08:15:0{@second}Z 1"
+}
+
+test "just the offending lines get comments, and every line is kept" (entries: List<Entry>) {
+  offends = List.filled_by(entries.size, at => {
+    entry = entries[at]
+    is_early = entry.phase == :s
+      and entries.any(p => p.station == entry.station and p.phase == :p and p.second > entry.second)
+    is_repeat = entries[..at].any(other => Entry { ..other, second: entry.second } == entry)
+    entry.station == :xyz or entry.channel == :bhz or is_early or is_repeat
+  })
+
+  match verdict(base + entries.map(entry => entry.line()).join("\n")) {
+    :accepted(edited) => expect not offends.has(true) and edited.size == 4 + entries.size
+    :refused(reopened) => {
+      expect offends.has(true) and reopened.starts_with(base)
+      lines = reopened.trim_prefix(base).lines()
+      expect lines.map(line => line.contains(marker)) == offends
+      expect lines.map(line => Text(line.cut_text("  #").0)) == entries.map(entry => entry.line())
+    }
+    :emptied => panic("the base has picks")
+  }
+}
+
+test "any text that's refused comes back with a comment, and is refused again" (text: Text) {
+  if verdict(text) is :refused(reopened) {
+    expect reopened.contains(marker) and verdict(reopened) is :refused(_)
+  }
+}
