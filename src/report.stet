@@ -1,0 +1,85 @@
+// The text that's printed after a relocation: the two origins, and a line for each pick.
+import time
+import unicode
+import ./changes { Comparison, Row }
+import ./locator { Origin, Seconds }
+import ./velocity
+
+pub fn write(comparison: Comparison, model: velocity.Model) -> Text {
+  [origins(comparison, model), residuals(comparison.rows)].join("\n")
+}
+
+fn origins(comparison: Comparison, model: velocity.Model) -> Text {
+  heading: List<Text> = ["origin", "time", "latitude", "longitude", "depth km", "rms s"]
+  old_cells: List<Text> = match comparison.old_origin {
+    some(origin) => origin_cells("old", origin, model)
+    none => ["old", "too few picks to locate"]
+  }
+
+  unicode.format_table(
+    [heading, old_cells, origin_cells("new", comparison.new_origin, model)],
+    [:left, :left, :right, :right, :right, :right],
+  )
+}
+
+fn origin_cells(label: Str, origin: Origin, model: velocity.Model) -> List<Text> {
+  var cells: List<Text> = [
+    label,
+    time.format_ms((origin.time + 500us).round_down(1ms)),
+    origin.place.latitude.to_fixed(4),
+    origin.place.longitude.to_fixed(4),
+    origin.depth_km.to_fixed(2),
+    origin.rms_seconds.to_fixed(3),
+  ]
+
+  // Such a depth is where the search had to stop, and not one that the picks chose.
+  if origin.depth_km == model.top_km { cells.push("depth held at the model's top") }
+  if origin.depth_km == velocity.max_depth_km { cells.push("depth held at its limit") }
+  cells
+}
+
+fn residuals(rows: [Row]) -> Text {
+  heading: List<Text> = [
+    "station", "channel", "phase", "time", "weight", "old s", "new s", "change s", "edit",
+  ]
+  lines = rows.map(row => {
+    row.pick.cells()
+      + [signed(row.old_residual), signed(row.new_residual), signed(row.change()), edit_note(row)]
+  })
+
+  unicode.format_table([heading] + lines, [
+    :left,
+    :left,
+    :left,
+    :left,
+    :right,
+    :right,
+    :right,
+    :right,
+  ])
+}
+
+fn signed(value: Seconds?) -> Text {
+  seconds = value else return "-"
+  if seconds > 0 { "+{seconds}" } else { "{seconds}" }
+}
+
+fn edit_note(row: Row) -> Text {
+  was = match row.history {
+    :added => return "added"
+    :dropped => return "dropped"
+    :kept(earlier) => earlier
+  }
+
+  var notes = List<Text>()
+  if row.pick.time != was.time { notes.push("moved {shift(row.pick.time - was.time)} s") }
+  if row.pick.weight != was.weight { notes.push("weight was {was.weight}") }
+  notes.join(", ")
+}
+
+type ExactSeconds = Decimal(6)
+
+fn shift(by: Duration) -> Text {
+  digits = ExactSeconds.units(by.micros()).text().without_trailing_zeros()
+  if by > 0s { "+{digits}" } else { digits }
+}

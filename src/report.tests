@@ -1,0 +1,80 @@
+import ./picks { Pick }
+import ./samples { epicenter, event, exact_picks, network, origin_time, pick }
+
+fn report_for(event: [Pick], edited: [Pick]) -> Text {
+  write(changes.compare(network(), event, edited), network().model)
+}
+
+test "the layout, with each kind of edit" {
+  origin = Origin {
+    time: origin_time() - 400us,
+    place: epicenter,
+    depth_km: 7.5,
+    rms_seconds: 0.02,
+  }
+
+  moved = pick("ALD", "HHN", :s, 4100, weight: 0.5)
+  same = pick("ALD", "HHZ", :p, 2500)
+  rows: List<Row> = [
+    Row { pick: same, history: :kept(same), old_residual: -0.004, new_residual: -0.004 },
+    Row {
+      pick: moved,
+      history: :kept(pick("ALD", "HHN", :s, 4350)),
+      old_residual: 0.2,
+      new_residual: -0.01,
+    },
+    Row {
+      pick: pick("BRK", "HHZ", :p, 3000),
+      history: :added,
+      old_residual: none,
+      new_residual: 0.03,
+    },
+    Row {
+      pick: pick("COL", "HHZ", :p, 5000),
+      history: :dropped,
+      old_residual: 1.5,
+      new_residual: none,
+    },
+  ]
+
+  expect write(Comparison { old_origin: none, new_origin: origin, rows }, network().model) == """
+    origin  time                      latitude  longitude  depth km  rms s
+    old     too few picks to locate
+    new     2027-01-07T08:15:00.000Z   46.2000     7.4200      7.50  0.020
+
+    station  channel  phase  time                      weight   old s   new s  change s  edit
+    ALD      HHZ      P      2027-01-07T08:15:02.500Z   1.000  -0.004  -0.004     0.000
+    ALD      HHN      S      2027-01-07T08:15:04.100Z   0.500  +0.200  -0.010    -0.210  moved -0.25 s, weight was 1.000
+    BRK      HHZ      P      2027-01-07T08:15:03.000Z   1.000       -  +0.030         -  added
+    COL      HHZ      P      2027-01-07T08:15:05.000Z   1.000  +1.500       -         -  dropped
+
+    """
+}
+
+test "a depth that the picks would put in the air is marked" {
+  lines = report_for(exact_picks(epicenter, -1.0), event()).lines()
+  expect lines[1].contains(" 0.00 ") and lines[1].ends_with("depth held at the model's top")
+  expect not lines[2].contains("held")
+}
+
+type ErrorMicros = Int where -400_000 <= it <= 400_000
+
+fn with_errors(errors: [ErrorMicros; 12]) -> List<Pick> {
+  var picks = event()
+  for index, error in errors { picks[index].time += 1us * error }
+  picks
+}
+
+test "each printed change is the printed new residual minus the old" (
+  before: [ErrorMicros; 12],
+  after: [ErrorMicros; 12],
+) {
+  lines = report_for(with_errors(before), with_errors(after)).lines()
+  expect lines.size == 17
+  for line in lines[5..] {
+    ms = line.words()
+      .list()[5..8]
+      .map(cell => cell.replace(".", "").to_int() else panic("a number"))
+    expect ms[2] == ms[1] - ms[0]
+  }
+}
