@@ -1,19 +1,142 @@
 // These tests run the real main on a simulated machine.
-import server/scenarios { CommandResult, run_command, write_file }
+import server/scenarios { CommandResult, read_file, run_command, write_file }
+import ./samples
 
-test "an event is printed as a sheet, and a bad one is an error" with scenarios {
-  scenarios.run(main, autostart: false, () => {
-    write_file("event", "ALD HHZ P 2027-01-07T08:15:03.25Z 1\n")
-    expect run_command("event").stdout == """
-      # station  channel  phase  time                      weight
-      ALD        HHZ      P      2027-01-07T08:15:03.250Z  1.000
+// Stands in for the shell that runs the editor. In its Nth run, it copies the sheet to shown-N.
+// Then it does what each line of keys-N says: "OLD => NEW", "clear" or "exit 1".
+fn fake_editor(_program: Str) -> u8 {
+  follow_keys() catch e { io.report(99, "fake editor: {e}") }
+}
 
-      """
+fn follow_keys() -> u8 {
+  sheet_file: Path = "{Env.get("APP_FILE") else panic("the shell is told the sheet's file")}"
+  var turn = 1
+  while io.exists("shown-{turn}") { turn += 1 }
 
-    write_file("event", "ALD HHZ X 2027-01-07T08:15:03.25Z 1\n")
-    expect run_command("event") == CommandResult {
-      exit_code: 2,
-      stderr: "picksheet: event: line 1: the phase has to be P or S\n",
-    }
+  var text = io.read_text(sheet_file)
+  io.save("shown-{turn}", text)
+  if not io.exists("keys-{turn}") { return 0 }
+
+  for step in io.read_text("keys-{turn}").lines() {
+    if step == "exit 1" { return 1 }
+    text = if step.cut_text(" => ") is (from, some(to)) { text.replace(from, to) } else { "" }
+    io.save(sheet_file, text)
+  }
+
+  0
+}
+
+const event_text = """
+  ALD HHZ P 2027-01-07T08:15:02.800Z 1
+  ALD HHN S 2027-01-07T08:15:04.800Z 0.5
+  BRK HHZ P 2027-01-07T08:15:03.250Z 1
+  COL HHZ P 2027-01-07T08:15:03.800Z 1
+  DRU HHZ P 2027-01-07T08:15:04.700Z 1
+  EGG HHZ P 2027-01-07T08:15:08.400Z 1
+
+  """
+
+const command = "event -s stations -m model"
+
+// `keys` is what the analyst does each time that the editor opens.
+fn with_editor(keys: [Str], scene: fn()) {
+  scenarios.run(
+    main,
+    autostart: false,
+    settings: ["EDITOR=fake"],
+    other_programs: fake_editor,
+    () => {
+      write_file("event", event_text)
+      write_file("stations", samples.stations_csv)
+      write_file("model", samples.model_csv)
+      for index, steps in keys { write_file("keys-{index + 1}", steps) }
+      scene()
+    },
+  )
+}
+
+fn shown(turn: Int) -> Text { read_file("shown-{turn}") else panic("the editor opened") }
+
+fn draft_named_in(stderr: Str) -> Text {
+  path = stderr.trim_end().cut_text("Your edits are in ").1 else panic("a draft is named")
+  read_file(path) else panic("the draft exists")
+}
+
+test "an unchanged sheet gives the same origin, and no changes" with scenarios {
+  with_editor([], () => {
+    outcome = run_command(command)
+    expect outcome.exit_code == 0 and outcome.stderr == ""
+    expect picks.read_event(shown(1)) == picks.read_event(event_text)
+
+    lines = outcome.stdout.lines()
+    expect lines.size == 11 and lines[1].replace("old", "new") == lines[2]
+    expect lines[5..].all(line => line.ends_with(" 0.000"))
+  })
+}
+
+test "a sheet reopens until it's mended, and keeps the other edits" with scenarios {
+  keys = ["04.800 => 01.800\nEGG => # EGG", "01.800 => 04.900\nDRU => DRX", "DRX => DRU"]
+  with_editor(keys, () => {
+    outcome = run_command(command)
+    expect shown(2).count("REFUSED") == 1
+    expect shown(2).contains("01.800Z  0.500  # REFUSED: this S comes before the P")
+    expect shown(3).count("REFUSED") == 1
+    expect shown(3).contains("04.700Z  1.000  # REFUSED: channel HHZ isn't in the station list")
+
+    lines = outcome.stdout.lines()
+    expect outcome.exit_code == 0 and lines[1].replace("old", "new") != lines[2]
+    expect lines[6].ends_with("moved +0.1 s") and lines[10].ends_with("dropped")
+    expect read_file("event") == event_text
+  })
+}
+
+test "giving up on a refused sheet relocates nothing, and keeps the edits" with scenarios {
+  (second, reason) = each(
+    ("", "the refused sheet was closed with no change"),
+    ("on HHZ => on BHZ", "the refused sheet was closed with no change"),  // only our comment
+    ("exit 1", "the editor exited with code 1"),
+    ("EGG => # EGG\nexit 1", "the editor exited with code 1"),
+  )
+
+  with_editor(["04.800 => 01.800", second], () => {
+    outcome = run_command(command)
+    expect outcome.exit_code == 1 and outcome.stdout == "" and read_file("shown-3") is none
+    expect outcome.stderr.starts_with("picksheet: {reason}, so nothing was relocated. Your edits")
+    expect draft_named_in(outcome.stderr).contains("01.800Z  0.500  # REFUSED")
+  })
+}
+
+test "an emptied sheet or a failed editor cancels" with scenarios {
+  (keys, reason) =
+    each(("clear", "the sheet has no picks"), ("exit 1", "the editor exited with code 1"))
+  with_editor([keys], () => {
+    expect run_command(command)
+      == CommandResult { exit_code: 1, stderr: "picksheet: {reason}, so nothing was relocated\n" }
+  })
+}
+
+test "an event that already has an S before its P reopens too" with scenarios {
+  with_editor(["", "01.800 => 04.800"], () => {
+    write_file("event", event_text.replace("04.800", "01.800"))
+    expect run_command(command).stdout.contains("moved +3 s") and shown(2).contains("REFUSED")
+  })
+}
+
+test "a bad file or no editor is reported before anything opens" with scenarios {
+  (arguments, message) = each(
+    ("gone -s stations -m model", "gone: no such file or folder"),
+    ("bad -s stations -m model", "bad: line 1: the phase has to be P or S"),
+    ("event -s twice -m model", "twice: FEE HHN is listed twice"),
+    ("event -s stations -m flat", "flat: there are no layers"),
+    ("EDITOR= event -s stations -m model", "set VISUAL or EDITOR to the editor that you use"),
+  )
+
+  with_editor([], () => {
+    write_file("bad", "ALD HHZ X 2027-01-07T08:15:03.25Z 1\n")
+    write_file("twice", "{samples.stations_csv}\nFEE,HHN,0,0,0\n")
+    write_file("flat", "top_km,vp,vs\n")
+    expect run_command(arguments)
+      == CommandResult { exit_code: 2, stderr: "picksheet: {message}\n" }
+    expect read_file("shown-1") is none
   })
 }

@@ -18,12 +18,43 @@ expect_text() {
   grep -qF -- "$2" "$1" || { echo "expected '$2' in $1, but got: $(cat "$1")"; exit 1; }
 }
 
-echo 'ALD HHZ P 2027-01-07T08:15:03.25Z 1' > event
-expect_exit 0 "$PROGRAM" event
-expect_text out 08:15:03.250Z
+cp "$(dirname "$0")"/../example/* .
+mkdir drafts
+export TMPDIR="$PWD/drafts"
+unset VISUAL
 
-expect_exit 2 "$PROGRAM" missing
-expect_text err 'no such file or folder'
+# Runs the program on the example, with this editor, and checks its exit code.
+edit_with() {
+  expect_exit "$1" env EDITOR="$2" "$PROGRAM" event.picks -s stations.csv -m model.csv
+}
+
+# The example's times were worked out by a separate ray tracer. Mending its one late S has to give
+# back the source that they came from.
+edit_with 0 "sed -i s/06.191/05.591/"
+expect_text out 'new     2027-01-07T08:15:00.000Z   46.2000     7.4200      7.50  0.000'
+expect_text out 'moved -0.6 s'
+
+edit_with 0 true
+[ "$(grep -c ' 0\.000$' out)" = 11 ]
+
+# This editor makes a mistake, and mends it once it sees the comment.
+cat > editor <<'END'
+if grep -q '^BRK.*# REFUSED: this S comes before' "$1"; then
+  sed -i s/01.191/05.591/ "$1"
+else
+  sed -i s/06.191/01.191/ "$1"
+fi
+END
+edit_with 0 "sh editor"
+expect_text out 'moved -0.6 s'
+[ -z "$(ls -A drafts)" ]
+
+edit_with 1 "sed -i /^ALD/s/HHZ/BHZ/"
+[ ! -s out ]
+expect_text drafts/refused-*.picks "# REFUSED: channel BHZ isn't in the station list"
+
+edit_with 1 no-such-editor
+expect_text err 'the editor exited with code 127'
 
 expect_exit 0 "$PROGRAM" --help
 expect_text out usage

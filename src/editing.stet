@@ -1,0 +1,76 @@
+// Opens the sheet in the analyst's editor until it's accepted or given up.
+import codec
+import exec
+import io
+import user
+import ./picks { Pick }
+import ./sheet
+import ./stations { Stations }
+
+pub type Reason =
+  | no_editor
+  | editor_failed(exec.ExitStatus)
+  | file_failed(Text)
+  | emptied
+  | still_refused
+
+// Where the analyst's edits are, once a session has ended without them. `unsaved` has the sheet
+// itself, because no file could be written.
+pub type Draft = saved(Path) | unsaved(Text)
+
+pub data GaveUp { reason: Reason, draft: Draft? = none }
+
+// Returns the picks of the first sheet that's accepted.
+pub fn edit_picks(event: [Pick], stations: Stations) -> List<Pick> fails GaveUp {
+  var shown = sheet.write(event), is_reopened = false
+  loop {
+    edited = open_editor(shown) catch e {
+      // A reopened sheet holds edits that are nowhere else.
+      fail if is_reopened and e.draft is none { GaveUp { ..e, draft: keep(shown) } } else { e }
+    }
+
+    match sheet.judge(edited, stations) {
+      :accepted(accepted) => return accepted
+      :emptied => fail GaveUp { reason: :emptied }
+      :refused(commented) => {
+        // Without this, an editor that returns at once would be reopened forever. Comparing after
+        // the comments are rewritten ignores any change to those, or to the line endings.
+        if commented == shown { fail GaveUp { reason: :still_refused, draft: keep(shown) } }
+
+        shown = commented
+        is_reopened = true
+      }
+    }
+  }
+}
+
+fn open_editor(text: Str) -> Text fails GaveUp {
+  outcome = user.any_editor(text, io.temp_folder(), ".picks") catch e {
+    fail GaveUp { reason: :file_failed(e.unquoted()) }
+  }
+
+  match outcome {
+    :saved(edited) => edited
+    :no_editor => fail GaveUp { reason: :no_editor }
+    :failed(status) => fail GaveUp { reason: :editor_failed(status) }
+    :draft_left(path, status) => fail GaveUp { reason: :editor_failed(status), draft: :saved(path) }
+  }
+}
+
+fn keep(text: Str) -> Draft {
+  path: Path = "{io.temp_folder()}/refused-{codec.hex(Random.bytes(8))}.picks"
+  io.save_private(path, text) catch _ { return :unsaved(text) }
+  :saved(path)
+}
+
+pub fn Reason.message(self) -> Text {
+  match self {
+    :no_editor => "set VISUAL or EDITOR to the editor that you use"
+    :editor_failed(:exited(code)) => "the editor exited with code {code}"
+    :editor_failed(:killed(signal)) => "the editor was ended by signal {signal}"
+    :editor_failed(_) => "the editor couldn't be run"
+    :file_failed(message) => "the sheet couldn't be passed to or from the editor: {message}"
+    :emptied => "the sheet has no picks"
+    :still_refused => "the refused sheet was closed with no change"
+  }
+}
