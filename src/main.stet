@@ -1,4 +1,4 @@
-// picksheet EVENT --stations FILE --model FILE
+// picksheet EVENT --stations FILE --model FILE [--out FILE]
 import cli
 import io
 import system
@@ -15,15 +15,20 @@ data Options {
   event: cli.File,     // the picks, one to a line: station, channel, phase, time and weight
   stations: cli.File,  // a CSV file of station, channel, latitude, longitude and elevation_m
   model: cli.File,     // a CSV file of top_km, vp and vs, with a row for each layer
+  out: cli.File?,      // save the corrected picks here
 }
 
 Options is cli.Cli {
-  event as "EVENT", stations as "-s --stations FILE", model as "-m --model FILE"
+  event as "EVENT",
+  stations as "-s --stations FILE",
+  model as "-m --model FILE",
+  out as "-o --out FILE"
 }
 
 table Exit  | code: u8 {
   gave_up   | 1
   bad_setup | 2
+  not_saved | 3
 }
 
 // Why a run ended early.
@@ -69,12 +74,36 @@ fn stop_for(gave_up: GaveUp) -> Stop {
   Stop { exit: :gave_up, message }
 }
 
+fn refuse_input_as_out(options: Options) {
+  out = options.out else return
+  for input in [options.event, options.stations, options.model] {
+    is_same = io.is_same_file(out.path(), input.path()) catch e {
+      fail Stop { exit: :bad_setup, message: e.unquoted() }
+    }
+
+    if is_same { fail bad_input(out, "--out can't be one of the input files") }
+  }
+}
+
 fn run(options: Options) {
   event = read_event(options.event)
   network = read_network(options)
+  refuse_input_as_out(options)
+
   edited = editing.edit_picks(event, network.stations) catch e { fail stop_for(e) }
   comparison = changes.compare(network, event, edited)
-  Console.print(report.write(comparison, network.model).trim_end())
+  printed = report.write(comparison, network.model)
+
+  // The save comes first, since a closed pipe ends the program. If it fails, the report is the only
+  // record of the edits, so that's still printed.
+  if options.out is some(out) {
+    io.save(out.path(), picks.write(edited)) catch e {
+      Console.print(printed.trim_end())
+      fail Stop { exit: :not_saved, message: "the picks weren't saved: {e.unquoted()}" }
+    }
+  }
+
+  Console.print(printed.trim_end())
 }
 
 fn main() -> u8 {

@@ -99,7 +99,8 @@ test "giving up on a refused sheet relocates nothing, and keeps the edits" with 
   )
 
   with_editor(["04.800 => 01.800", second], () => {
-    outcome = run_command(command)
+    outcome = run_command("{command} -o mended")
+    expect read_file("mended") is none
     expect outcome.exit_code == 1 and outcome.stdout == "" and read_file("shown-3") is none
     expect outcome.stderr.starts_with("picksheet: {reason}, so nothing was relocated. Your edits")
     expect draft_named_in(outcome.stderr).contains("01.800Z  0.500  # REFUSED")
@@ -128,6 +129,9 @@ test "a bad file or no editor is reported before anything opens" with scenarios 
     ("bad -s stations -m model", "bad: line 1: the phase has to be P or S"),
     ("event -s twice -m model", "twice: FEE HHN is listed twice"),
     ("event -s stations -m flat", "flat: there are no layers"),
+    ("{command} -o ./event", "./event: --out can't be one of the input files"),
+    ("{command} -o stations", "stations: --out can't be one of the input files"),
+    ("{command} -o model", "model: --out can't be one of the input files"),
     ("EDITOR= event -s stations -m model", "set VISUAL or EDITOR to the editor that you use"),
   )
 
@@ -138,5 +142,25 @@ test "a bad file or no editor is reported before anything opens" with scenarios 
     expect run_command(arguments)
       == CommandResult { exit_code: 2, stderr: "picksheet: {message}\n" }
     expect read_file("shown-1") is none
+  })
+}
+
+test "saved picks are an event whose old origin is the one that was printed" with scenarios {
+  with_editor(["04.800 => 04.900"], () => {
+    first = run_command("{command} --out mended").stdout.lines()
+    expect read_file("mended")
+      == picks.write(picks.read_event(event_text.replace("04.800", "04.900")))
+
+    second = run_command("mended -s stations -m model").stdout.lines()
+    expect second[1].replace("old", "new") == first[2]
+  })
+}
+
+test "if the picks can't be saved, the report still shows them" with scenarios {
+  with_editor(["04.800 => 04.900"], () => {
+    outcome = run_command("{command} --out gone/mended")
+    expect outcome.exit_code == 3 and outcome.stdout.contains("04.900Z")
+    expect outcome.stderr
+      == "picksheet: the picks weren't saved: gone/mended: no such file or folder\n"
   })
 }
