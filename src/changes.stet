@@ -1,6 +1,7 @@
 // Locates an event before and after an edit, and sets each pick's two residuals side by side.
 import ./locator { Network, Origin, Seconds }
 import ./picks { Pick }
+import ./sheet
 
 // The old origin is none if the event had too few picks to locate.
 pub data Comparison { old_origin: Origin?, new_origin: Origin, rows: List<Row> }
@@ -13,6 +14,8 @@ pub fn Row.change(self) -> Seconds? { (try @new_residual) - (try @old_residual) 
 
 // The rows are the edited picks in the sheet's order, and then those that were dropped.
 pub fn compare(network: Network, event: [Pick], edited: [Pick]) -> Comparison {
+  proved require sheet.is_sound(edited, network.stations)
+
   // The event may have the very mistakes that the analyst came to mend, such as an unlisted
   // channel.
   placed = event.filter(pick => network.stations.lists(pick.id))

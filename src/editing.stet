@@ -22,6 +22,8 @@ pub data GaveUp { reason: Reason, draft: Draft? = none }
 
 // Returns the picks of the first sheet that's accepted.
 pub fn edit_picks(event: [Pick], stations: Stations) -> List<Pick> fails GaveUp {
+  claim if succeeds { sheet.is_sound(result, stations) }
+
   var shown = sheet.write(event), is_reopened = false
   loop {
     edited = open_editor(shown) catch e {

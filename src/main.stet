@@ -25,6 +25,9 @@ Options is cli.Cli {
   out as "-o --out FILE"
 }
 
+// `compare` has to be given a sound sheet, and nothing else may relocate.
+claim never uses locator.Network.locate except [changes.compare]
+
 table Exit  | code: u8 {
   gave_up   | 1
   bad_setup | 2

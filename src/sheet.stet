@@ -25,7 +25,35 @@ type Problem = malformed(Malformed) | unknown_channel(PickId) | before_p(Pick) |
 
 pub fn write(event: [Pick]) -> Text { instructions + picks.write(event) }
 
+// No station's S comes before its P, and every channel is in the station list.
+pub spec fn is_sound(picks: [Pick], stations: Stations) -> Bool {
+  every pick in picks { is_listed(pick, stations) }
+    and every s in picks { every p in picks { not is_s_before_p(s, p) } }
+}
+
+spec fn is_listed(pick: Pick, stations: Stations) -> Bool {
+  stations.sensors.has((pick.id.station, pick.id.channel))
+}
+
+spec fn is_s_before_p(s: Pick, p: Pick) -> Bool {
+  s.id.station == p.id.station and s.id.phase == :s and p.id.phase == :p and s.time < p.time
+}
+
+spec fn offends(lines: [Line], at: Int, stations: Stations) -> Bool {
+  require 0 <= at < lines.size
+
+  match lines[at] {
+    :blank => false
+    :malformed(_) => true
+    :pick(pick) => not is_listed(pick, stations)
+      or any line in lines { line is :pick(p) and is_s_before_p(pick, p) }
+      or any line in lines[..at] { line is :pick(earlier) and earlier.id == pick.id }
+  }
+}
+
 pub fn judge(text: Str, stations: Stations) -> Verdict {
+  claim if result is :accepted(accepted) { is_sound(accepted, stations) }
+
   texts = lines_without_refusals(text)
   lines = texts.map(line => picks.read_line(line))
   problems = List.filled_by(lines.size, at => problem_at(lines, at, stations))
@@ -46,6 +74,7 @@ pub fn judge(text: Str, stations: Stations) -> Verdict {
 
 fn problem_at(lines: [Line], at: Size, stations: Stations) -> Problem? {
   require at < lines.size
+  claim (result is not none) == offends(lines, at, stations)
 
   pick = match lines[at] {
     :blank => return none
@@ -86,6 +115,10 @@ fn Problem.message(self, stations: Stations) -> Text {
 
 fn with_comments(texts: [Text], problems: [Problem?], stations: Stations) -> List<Text> {
   require texts.size == problems.size
+  claim result.size == texts.size
+  claim every at in 0..texts.size {
+    if problems[at] is none { result[at] == texts[at] } else { result[at].starts_with("{texts[at]}  {marker}") }
+  }
 
   List.filled_by(texts.size, at => match problems[at] {
     some(problem) => "{texts[at]}  {marker}{problem.message(stations)}"
