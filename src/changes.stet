@@ -1,6 +1,6 @@
 // Locates an event before and after an edit, and sets each pick's two residuals side by side.
 import ./locator { Network, Origin, Seconds }
-import ./picks { Pick }
+import ./picks { Pick, has_distinct_ids }
 import ./sheet
 
 // The old origin is none if the event had too few picks to locate.
@@ -10,15 +10,55 @@ pub data Row { pick: Pick, history: History, old_residual: Seconds?, new_residua
 
 pub type History = kept(was: Pick) | added | dropped
 
-pub fn Row.change(self) -> Seconds? { (try @new_residual) - (try @old_residual) }
+pub fn Row.change(self) -> Seconds? {
+  claim (result is none) == (@old_residual is none or @new_residual is none)
+  claim if result is some(change) and @old_residual is some(before) {
+    @new_residual == before + change
+  }
+
+  (try @new_residual) - (try @old_residual)
+}
 
 // The rows are the edited picks in the sheet's order, and then those that were dropped.
 pub fn compare(network: Network, event: [Pick], edited: [Pick]) -> Comparison {
   proved require sheet.is_sound(edited, network.stations)
 
+  // Each edited pick has a row, with its residual at the new origin. If the event had that pick,
+  // the old residual is that of the event's version, at the old origin.
+  claim result.rows.size >= edited.size
+  claim every at, pick in edited {
+    result.rows[at].pick == pick
+      and result.rows[at].new_residual == network.residual(result.new_origin, pick)
+  }
+
+  claim every at, pick in edited {
+    match result.rows[at].history {
+      :kept(was) => event.has(was)
+        and was.id == pick.id
+        and if result.old_origin is some(origin) {
+          result.rows[at].old_residual == network.residual(origin, was)
+        }
+      :added => result.rows[at].old_residual is none
+        and every other in event { other.id != pick.id }
+      :dropped => false
+    }
+  }
+
+  // If nothing was edited, nothing changes.
+  claim if edited == event {
+    result.old_origin is some(origin) and identical(origin, result.new_origin)
+  }
+
+  claim if edited == event and has_distinct_ids(event) {
+    every row in result.rows {
+      row.new_residual is not none and row.old_residual == row.new_residual
+    }
+  }
+
   // The event may have the very mistakes that the analyst came to mend, such as an unlisted
   // channel.
   placed = event.filter(pick => network.stations.lists(pick.id))
+  prove if edited == event { placed == edited }
   old_origin = if locator.is_locatable(placed) { network.locate(placed) } else { none }
   new_origin = network.locate(edited)
 
@@ -42,6 +82,11 @@ pub fn compare(network: Network, event: [Pick], edited: [Pick]) -> Comparison {
     old_residual: old_residual(network, old_origin, pick),
     new_residual: none,
   })
+
+  prove if edited == event { dropped.is_empty() }
+  prove if edited == event and has_distinct_ids(event) {
+    every at, pick in edited { kept_or_added[at].history == :kept(pick) }
+  }
 
   Comparison { old_origin, new_origin, rows: kept_or_added + dropped }
 }

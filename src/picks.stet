@@ -67,10 +67,20 @@ fn read_pick(content: Str) -> Pick {
   Pick { id, time: arrival, weight: Weight.of(weight) else fail Malformed.weight }
 }
 
+pub spec fn has_distinct_ids(picks: [Pick]) -> Bool {
+  every a in picks {
+    every b in picks { a.id != b.id or a == b }
+  }
+}
+
 // Reads an event's file, in which no two picks may have the same id.
 pub fn read_event(text: Str) -> List<Pick> {
+  claim if succeeds { has_distinct_ids(result) }
+
   var picks = List<Pick>(), seen = Set<PickId>()
   for index, line in text.trim_prefix("\u{feff}").lines() {
+    invariant has_distinct_ids(picks) and every pick in picks { seen.has(pick.id) }
+
     line_number = index + 1
     match read_line(line) {
       :blank => {}

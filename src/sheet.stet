@@ -27,8 +27,9 @@ pub fn write(event: [Pick]) -> Text { instructions + picks.write(event) }
 
 // No station's S comes before its P, and every channel is in the station list.
 pub spec fn is_sound(picks: [Pick], stations: Stations) -> Bool {
-  every pick in picks { is_listed(pick, stations) }
-    and every s in picks { every p in picks { not is_s_before_p(s, p) } }
+  every pick in picks { is_listed(pick, stations) } and every s in picks {
+    every p in picks { not is_s_before_p(s, p) }
+  }
 }
 
 spec fn is_listed(pick: Pick, stations: Stations) -> Bool {
@@ -54,6 +55,14 @@ spec fn offends(lines: [Line], at: Int, stations: Stations) -> Bool {
 pub fn judge(text: Str, stations: Stations) -> Verdict {
   claim if result is :accepted(accepted) { is_sound(accepted, stations) }
 
+  // It's refused if a line offends, and otherwise only for having too few picks.
+  spec read = lines_without_refusals(text).map(line => picks.read_line(line))
+  spec is_faulty = any at in 0..read.size { offends(read, at, stations) }
+  claim if is_faulty { result is :refused(_) }
+  claim if not is_faulty and locator.is_locatable(picks_in(read)) {
+    result == :accepted(picks_in(read))
+  }
+
   texts = lines_without_refusals(text)
   lines = texts.map(line => picks.read_line(line))
   problems = List.filled_by(lines.size, at => problem_at(lines, at, stations))
@@ -61,7 +70,7 @@ pub fn judge(text: Str, stations: Stations) -> Verdict {
     return :refused(join_lines(with_comments(texts, problems, stations)))
   }
 
-  edited = lines.filter_map(line => if line is :pick(pick) { pick } else { none })
+  edited = picks_in(lines)
   if edited.is_empty() { return :emptied }
   if not locator.is_locatable(edited) {
     reason =
@@ -70,6 +79,10 @@ pub fn judge(text: Str, stations: Stations) -> Verdict {
   }
 
   :accepted(edited)
+}
+
+fn picks_in(lines: [Line]) -> List<Pick> {
+  lines.filter_map(line => if line is :pick(pick) { pick } else { none })
 }
 
 fn problem_at(lines: [Line], at: Size, stations: Stations) -> Problem? {
@@ -117,7 +130,11 @@ fn with_comments(texts: [Text], problems: [Problem?], stations: Stations) -> Lis
   require texts.size == problems.size
   claim result.size == texts.size
   claim every at in 0..texts.size {
-    if problems[at] is none { result[at] == texts[at] } else { result[at].starts_with("{texts[at]}  {marker}") }
+    if problems[at] is none {
+      result[at] == texts[at]
+    } else {
+      result[at].starts_with("{texts[at]}  {marker}")
+    }
   }
 
   List.filled_by(texts.size, at => match problems[at] {
