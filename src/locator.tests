@@ -111,3 +111,34 @@ test "it takes four arrivals with a weight, at three stations" {
   expect not is_locatable(three + [pick("ALD", "HHN", :p, 0)])
   expect not is_locatable(event()[..4]) and not is_locatable([])
 }
+
+// Few values, so that stations often share a site, a row or a pole, or are half a world apart.
+table Site      | cells: Str {
+  pole          | "90,0,2800"
+  near_pole     | "89.9,135,0"
+  equator       | "0,0,0"
+  along_equator | "0,0.1,0"
+  antipode      | "0,180,-15000"
+}
+
+// From the start of the year 1 to the end of 9999.
+type AnyMs = Int where -62_135_596_800_000 <= it < 253_402_300_800_000
+
+test "any geometry, times and model give an origin on Earth, and residuals" (
+  entries: [(Site, Phase, AnyMs); 4],
+) {
+  var list = "station,channel,latitude,longitude,elevation_m\n", picks = List<Pick>()
+  for index, (site, phase, ms) in entries {
+    list += "S{index},HHZ,{site.cells}\n"
+    picks.push(Pick { ..pick("S{index}", "HHZ", phase, 0), time: Moment.from_ms(ms) })
+  }
+
+  layers = each("-15,0.02,0.01\n0,20,19\n1,3,1", "800,6,3")
+  odd = Network { stations: stations.read(list), model: velocity.read("top_km,vp,vs\n{layers}") }
+  origin = odd.locate(picks)
+  expect origin.place.latitude.abs() <= 90.0 and origin.place.longitude.abs() <= 180.0
+  expect odd.model.top_km <= origin.depth_km <= 800.0
+
+  // With equal weights, the best origin time makes the residuals cancel, but for their rounding.
+  expect picks.sum(one => odd.residual(origin, one)).abs() <= 0.003
+}
