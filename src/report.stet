@@ -5,6 +5,9 @@ import ./changes { Comparison, Row }
 import ./locator { Origin, Seconds }
 import ./velocity
 
+// A search can stop just short of a limit. This is half of the last digit that a depth is given to.
+const held_km = 0.005
+
 pub fn write(comparison: Comparison, model: velocity.Model) -> Text {
   [origins(comparison, model), residuals(comparison.rows)].join("\n")
 }
@@ -33,8 +36,8 @@ fn origin_cells(label: Str, origin: Origin, model: velocity.Model) -> List<Text>
   ]
 
   // Such a depth is where the search had to stop, and not one that the picks chose.
-  if origin.depth_km == model.top_km { cells.push("depth held at the model's top") }
-  if origin.depth_km == velocity.max_depth_km { cells.push("depth held at its limit") }
+  if origin.depth_km - model.top_km < held_km { cells.push("depth held at the model's top") }
+  if velocity.max_depth_km - origin.depth_km < held_km { cells.push("depth held at its limit") }
   cells
 }
 

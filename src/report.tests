@@ -57,6 +57,17 @@ test "a depth that the picks would put in the air is marked" {
   expect not lines[2].contains("held")
 }
 
+test "so is one that only rounds to a limit" {
+  (depth_km, last_cell) = each(
+    (0.001, "depth held at the model's top"),
+    (799.999, "depth held at its limit"),
+    (0.01, "0.000"),
+  )
+
+  origin = Origin { time: origin_time(), place: epicenter, depth_km, rms_seconds: 0.0 }
+  expect origin_cells("new", origin, network().model).last() == last_cell
+}
+
 type ErrorMicros = Int where -400_000 <= it <= 400_000
 
 fn with_errors(errors: [ErrorMicros; 12]) -> List<Pick> {
