@@ -12,3 +12,15 @@
 4. If I change nothing, the origin stays the same and no residual changes.
 5. The origin that I'm shown is the one that fits my picks best.
 6. My input files are never changed.
+
+## Other rules
+- An S is compared with every P at its station, on any channel and even at weight 0. The comment goes on the S line.
+- A pick is known by its station, channel and phase, so changing one of those shows as a drop and an addition. An added pick has no old residual, a dropped one has no new residual, and neither has a change.
+- The sheet first opens with no comments, even if the event already breaks a rule. The old origin uses the event's picks as they are, less any on unlisted channels. If that leaves too few, there's no old origin and there are no old residuals.
+- An event's file with a malformed or repeated line is a bad input, and the editor doesn't open.
+- Comments in the event's file aren't copied to the sheet, and those in the sheet aren't copied to `--out`.
+- `--out` replaces a file that's there, but is refused if it's one of the inputs. If it can't be saved, the report is still printed.
+- The fit minimizes the sum of weight × residual². One phase on two channels of a station is two picks in the fit, but one arrival toward the four that are needed.
+- The depth stays between the model's top and 800 km, and the report marks one that's held at either. The first layer reaches up to any station above it.
+- Codes are case-sensitive ASCII with no space or `#`. Times are kept to the microsecond and begin at the year 1. Weights have at most three decimals, and residuals are rounded to the millisecond.
+- To catch wrong units, speeds have to be from 0.01 to 20 km/s with vs below vp, layer tops from -15 to 800 km, and elevations from -15,000 to 9,000 m.
