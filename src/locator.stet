@@ -1,5 +1,6 @@
 // Finds the origin with the least weighted sum of squared residuals, by Geiger's method with
 // Levenberg-Marquardt damping.
+import arrays
 import math { tau }
 import vectors { Vec3, vec3 }
 import extra/dual { Dual, Elementary }
@@ -45,8 +46,13 @@ pub fn Network.locate(self, picks: [Pick]) -> Origin {
 
   used = picks.filter(pick => pick.weight > 0).sorted_by(pick => (pick.time, pick.id.label()))
   first = used[0]
-  fit = Fit { model: @model, arrivals: used.map(pick => @arrival(pick, first.time)) }
-  best = fit.search(@stations.sensor(first.id).place)
+  fit = Fit {
+    model: @model,
+    arrivals: used.map(pick => @arrival(pick, first.time)),
+    first_station: @stations.sensor(first.id).place,
+  }
+
+  best = fit.search()
   offset = Duration.from_float_seconds(best.seconds) else panic("times and speeds have ranges")
 
   Origin {
@@ -82,7 +88,8 @@ fn Arrival.delay<T: Elementary>(
   @seconds - model.travel_time(@phase, frame.distance(north, east, @point), depth, @depth_km)
 }
 
-type Fit { model: read velocity.Model, arrivals: List<Arrival> }
+// `first_station` is the first to record the event.
+type Fit { model: read velocity.Model, arrivals: List<Arrival>, first_station: Place }
 
 // A source, with the origin time that suits it best and the weighted mean of its squared residuals.
 // `normal` and `downhill` are its normal equations, for a step in km north, east and down.
@@ -150,16 +157,22 @@ const max_steps = 200
 const settled_km = 1e-6
 const first_damping = 1e-4
 
-// Goes downhill until the steps are too short to matter. It never takes one that fits worse.
-fn Fit.descend(self, start: Trial, depth: Depth) -> Trial {
+// Goes downhill until the steps are too short to matter, or one takes less than the share
+// `min_gain` off the misfit. It never takes one that fits worse.
+fn Fit.descend(self, start: Trial, depth: Depth, min_gain: F64 = 0.0) -> Trial {
   var best = start, damping = first_damping
   for _ in 0..max_steps {
-    step = best.step(damping, depth)
+    var step = best.step(damping, depth)
+
+    // A step that's cut off at the top or the bottom would be the wrong one for the epicenter.
+    if @is_blocked(best.depth_km, step.z) { step = best.step(damping, :held) }
     if step.length() < settled_km { break }
 
     if step.is_finite() {
       next = @trial(best.place.moved(step.x, step.y), best.depth_km + step.z)
       if next.misfit < best.misfit {
+        if next.misfit > best.misfit * (1.0 - min_gain) { return next }
+
         best = next
         damping /= 3.0
         continue
@@ -172,6 +185,10 @@ fn Fit.descend(self, start: Trial, depth: Depth) -> Trial {
   best
 }
 
+fn Fit.is_blocked(self, depth_km: F64, down_km: F64) -> Bool {
+  depth_km == if down_km < 0.0 { @model.top_km } else { max_depth_km }
+}
+
 // Depth is the least certain unknown, so it's only freed once the epicenter is close. The free
 // descent can then stall against an interface or the surface, so the epicenter gets a last turn.
 fn Fit.settle(self, place: Place, depth_km: F64) -> Trial {
@@ -179,8 +196,41 @@ fn Fit.settle(self, place: Place, depth_km: F64) -> Trial {
   @descend(@descend(near, :free), :held)
 }
 
-const ring_starts = 6
-const usual_depth_km = 8.0
+// The fewer arrivals there are, the more false minima, and the less a start costs. So a scatter has
+// this many starts divided by the arrivals.
+const scatter_work = 1000
+const min_scatter_starts = 8
+const scatter_gain = 1e-3
+const median_depth_km = 5.0
+
+// The fractions of these numbers' multiples fill a cube evenly, however many are taken. They're
+// the powers of 1 / x, where x⁴ = x + 1.
+const strides = [0.8191725133961645, 0.6710436067037893, 0.5497004779019703]
+
+fn fraction(x: F64) -> F64 { x - x.floor() }
+
+// Turns a fraction into a factor that's under 1 half of the time, and over 100 once in 11.
+fn spread(share: F64) -> F64 { (share / (1.0 - share)).powi(2) }
+
+// Descends roughly from starts at all bearings, distances and depths, and settles the best. Half
+// of them are within `radius_km` of `center`.
+fn Fit.scatter(self, center: Place, radius_km: F64) -> Trial {
+  ends = List.filled_by(max(scatter_work / @arrivals.size, min_scatter_starts), index => {
+    [out, around, down] = arrays.map(strides, stride => fraction(0.5 + stride * F64(index)))
+    (km, bearing) = (radius_km * spread(out), tau * around)
+    start = @trial(
+      center.moved(km * bearing.cos(), km * bearing.sin()),
+      @model.top_km + median_depth_km * spread(down),
+    )
+
+    // Some minima are only reached if the depth is held at first, and others only if it isn't.
+    near = if index % 2 == 0 { start } else { @descend(start, :held, scatter_gain) }
+    @descend(near, :free, scatter_gain)
+  })
+
+  best = ends.min_by(end => @score(end)) else panic("there are starts")
+  @settle(best.place, best.depth_km)
+}
 
 // In km below the model's top.
 const start_depths = [
@@ -192,31 +242,24 @@ const depth_hops = [0.05, 0.1, 0.2, 0.5, 1.0, 2.0, 4.0]
 const max_hop_rounds = 8
 const same_depth_km = 0.005
 
-// The misfit has false minima: on the wrong side of a row of stations, and at depths where a first
-// arrival changes from one ray to another. So this starts from the first station to record the
-// event and from a ring around it, and then from many depths below the best of those.
-fn Fit.search(self, first_station: Place) -> Trial {
-  frame = first_station.frame()
+// The misfit has false minima: on the wrong side of a row of stations, far outside a small network,
+// and at depths where a first arrival changes from one ray to another. So this scatters starts
+// around the first station and around the best of those, and then tries many depths below that.
+fn Fit.search(self) -> Trial {
+  frame = @first_station.frame()
   radius = @arrivals.sum(arrival => frame.distance(0.0, 0.0, arrival.point)) / F64(@arrivals.size)
-  depth_km = @model.top_km + usual_depth_km
 
-  var best = @settle(first_station, depth_km)
-  for index in 0..ring_starts {
-    angle = tau * F64(index) / F64(ring_starts)
-    best.keep_better(
-      @settle(first_station.moved(radius * angle.cos(), radius * angle.sin()), depth_km)
-    )
-  }
-
+  var best = @scatter(@first_station, radius)
+  best = @better(best, @scatter(best.place, radius))
   for below_top in start_depths {
-    best.keep_better(@settle(best.place, @model.top_km + below_top))
+    best = @better(best, @settle(best.place, @model.top_km + below_top))
   }
 
   for _ in 0..max_hop_rounds {
     from = best
     for hop in depth_hops {
-      best.keep_better(@settle(from.place, from.depth_km - hop))
-      best.keep_better(@settle(from.place, from.depth_km + hop))
+      best = @better(best, @settle(from.place, from.depth_km - hop))
+      best = @better(best, @settle(from.place, from.depth_km + hop))
     }
 
     if (best.depth_km - from.depth_km).abs() < same_depth_km { break }
@@ -225,6 +268,16 @@ fn Fit.search(self, first_station: Place) -> Trial {
   best
 }
 
-fn Trial.keep_better(edit self, other: Trial) {
-  if other.misfit < @misfit { self = other }
+fn Fit.better(self, best: Trial, other: Trial) -> Trial {
+  if @score(other) < @score(best) { other } else { best }
+}
+
+// Four arrivals often fit two sources exactly, and rounding mustn't choose one on the far side of
+// the Earth. Across the whole Earth, this comes to about a tenth of a millisecond.
+const tie_seconds_per_km = 1e-8
+
+// The RMS residual, with a tie going to the source that's nearer to the first station.
+fn Fit.score(self, trial: Trial) -> F64 {
+  km = (trial.place.point() - @first_station.point()).length().hypot(trial.depth_km - @model.top_km)
+  trial.misfit.sqrt() + tie_seconds_per_km * km
 }

@@ -1,3 +1,4 @@
+import ./picks { read_event }
 import ./samples { epicenter, event, exact_picks, network, origin_time, pick }
 
 type OffsetKm = Int where -80 <= it <= 80
@@ -7,8 +8,7 @@ type ErrorMs = Int where -150 <= it <= 150
 fn km_between(a: Place, b: Place) -> F64 { a.frame().distance(0.0, 0.0, b.point()) }
 
 // The weighted RMS residual at a source, with the best origin time, in plain floats.
-fn rms_at(picks: [Pick], place: Place, depth_km: F64) -> F64 {
-  sample = network()
+fn rms_at(sample: Network, picks: [Pick], place: Place, depth_km: F64) -> F64 {
   delays = picks.map(one => {
     sensor = sample.stations.sensor(one.id)
     distance = km_between(place, sensor.place)
@@ -35,16 +35,17 @@ test "exact picks give back their origin, inside the network or outside" (
 
 // `place` and `depth_km` are the true source.
 fn expect_best_fit(picks: [Pick], place: Place, depth_km: F64) {
-  origin = network().locate(picks)
-  expect (origin.rms_seconds - rms_at(picks, origin.place, origin.depth_km)).abs() < 1e-9
+  sample = network()
+  origin = sample.locate(picks)
+  expect (origin.rms_seconds - rms_at(sample, picks, origin.place, origin.depth_km)).abs() < 1e-9
 
   // Half of the last digit that's printed.
   floor = origin.rms_seconds - 0.0005
-  expect floor <= rms_at(picks, place, depth_km)
+  expect floor <= rms_at(sample, picks, place, depth_km)
   for km in [-1.0, -0.1, 0.1, 1.0] {
-    expect floor <= rms_at(picks, origin.place.moved(km, 0.0), origin.depth_km)
-    expect floor <= rms_at(picks, origin.place.moved(0.0, km), origin.depth_km)
-    expect floor <= rms_at(picks, origin.place, max(origin.depth_km + km, 0.0))
+    expect floor <= rms_at(sample, picks, origin.place.moved(km, 0.0), origin.depth_km)
+    expect floor <= rms_at(sample, picks, origin.place.moved(0.0, km), origin.depth_km)
+    expect floor <= rms_at(sample, picks, origin.place, max(origin.depth_km + km, 0.0))
   }
 }
 
@@ -80,6 +81,79 @@ test "so is one 100 m from it, where a head wave overtakes the direct ray" {
   picks[2].time += 43ms
   picks[4].time += 5ms
   expect_best_fit(picks, place, 2.5)
+}
+
+// Each line of `arrivals` has a station, its latitude, longitude and elevation, and then a pick's
+// phase, milliseconds and weight.
+fn sparse_event(layers: Str, arrivals: Str) -> (Network, List<Pick>) {
+  var list = "station,channel,latitude,longitude,elevation_m\n", event_text = ""
+  for line in arrivals.lines() {
+    [code, latitude, longitude, elevation, phase, ms, weight] =
+      line.words().list() else panic("a line has seven columns")
+
+    time = origin_time() + Duration.from_ms(ms.to_int() else panic("that's a number"))
+    list += "{code},HH{phase},{latitude},{longitude},{elevation}\n"
+    event_text += "{code} HH{phase} {phase} {time} {weight}\n"
+  }
+
+  model = velocity.read("top_km,vp,vs\n{layers}")
+  (Network { stations: stations.read(list), model }, read_event(event_text))
+}
+
+// Expects the origin to be near a source that a longer search found, and to fit as well.
+fn expect_found(sparse: (Network, List<Pick>), latitude: F64, longitude: F64, depth_km: F64) {
+  (sample, picks) = sparse
+  place = Place { latitude, longitude }
+  origin = sample.locate(picks)
+  expect rms_at(sample, picks, origin.place, origin.depth_km)
+    <= rms_at(sample, picks, place, depth_km) + 1e-5
+  expect km_between(origin.place, place).hypot(origin.depth_km - depth_km) < 0.1
+}
+
+test "a false minimum 2.5 km from a shallow source is left behind" {
+  sparse = sparse_event(
+    "0,4.05,2.26",
+    """
+      S1  -13.76477  -61.55817  2485  P   841  0.25
+      S1  -13.76477  -61.55817  2485  S  1533  1
+      S2  -13.74323  -61.53698     0  P   945  0.25
+      S2  -13.74323  -61.53698     0  S  1592  1
+      S3  -13.7899   -61.58551     0  P  1081  0.5
+      S3  -13.7899   -61.58551     0  S  1998  0.25
+      S4  -13.7651   -61.5533   1551  P   702  0.25
+      """,
+  )
+
+  expect_found(sparse, -13.7537, -61.5682, 0.56)
+}
+
+test "a source inside a small network isn't put on the far side of the Earth" {
+  sparse = sparse_event(
+    "0,4.02,2.19",
+    """
+      S1  69.43798  28.90586  1468  P  593  0.25
+      S2  69.42713  28.84849   168  P  446  0.25
+      S3  69.42859  28.92620     0  P  800  1
+      S4  69.44341  28.85221     0  P  441  0.5
+      S5  69.42998  28.82328     0  P  565  0.5
+      """,
+  )
+
+  expect_found(sparse, 69.4350, 28.8648, 0.0)
+}
+
+test "of two sources that fit exactly, the near one is chosen over one 10,000 km away" {
+  sparse = sparse_event(
+    "0,3.29,1.94",
+    """
+      S1  -9.41346  -90.95481  -176  P  3856  0.25
+      S2  -9.41410  -91.01242   560  P  2900  1
+      S3  -9.42096  -90.97339  2469  P  3481  0.5
+      S4  -9.43443  -91.04533     0  P  2096  0.5
+      """,
+  )
+
+  expect_found(sparse, -9.497731, -91.037331, 2.0118)
 }
 
 test "a pick of weight 0 has a residual, and doesn't move the origin" {
