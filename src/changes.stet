@@ -23,6 +23,13 @@ pub fn Row.change(self) -> Seconds? {
 pub fn compare(network: Network, event: [Pick], edited: [Pick]) -> Comparison {
   proved require sheet.is_sound(edited, network.stations)
 
+  // The new origin is located from the edited picks. The old one is located from the event's picks
+  // on listed channels, and is missing only if those are too few.
+  claim identical(result.new_origin, network.locate(edited))
+  spec listed = event.filter(pick => sheet.is_listed(pick, network.stations))
+  claim (result.old_origin is not none) == locator.is_locatable(listed)
+  claim if result.old_origin is some(origin) { identical(origin, network.locate(listed)) }
+
   // Each edited pick has a row, with its residual at the new origin. If the event had that pick,
   // the old residual is that of the event's version, at the old origin.
   claim result.rows.size >= edited.size
@@ -37,11 +44,29 @@ pub fn compare(network: Network, event: [Pick], edited: [Pick]) -> Comparison {
         and was.id == pick.id
         and if result.old_origin is some(origin) {
           result.rows[at].old_residual == network.residual(origin, was)
+        } else {
+          result.rows[at].old_residual is none
         }
       :added => result.rows[at].old_residual is none
         and every other in event { other.id != pick.id }
       :dropped => false
     }
+  }
+
+  // The other rows are the event's picks that the sheet no longer has, each once and in order. They
+  // have no new residual, and an old one if there's an old origin and their channel is listed.
+  spec gone = event.filter(pick => every other in edited { other.id != pick.id })
+  claim result.rows.size == edited.size + gone.size
+  claim every at, pick in gone {
+    row = result.rows[edited.size + at]
+    row.pick == pick
+      and row.history == :dropped
+      and row.new_residual is none
+      and if result.old_origin is some(origin) and sheet.is_listed(pick, network.stations) {
+        row.old_residual == network.residual(origin, pick)
+      } else {
+        row.old_residual is none
+      }
   }
 
   // If nothing was edited, nothing changes.

@@ -32,7 +32,7 @@ pub spec fn is_sound(picks: [Pick], stations: Stations) -> Bool {
   }
 }
 
-spec fn is_listed(pick: Pick, stations: Stations) -> Bool {
+pub spec fn is_listed(pick: Pick, stations: Stations) -> Bool {
   stations.sensors.has((pick.id.station, pick.id.channel))
 }
 
