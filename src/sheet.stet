@@ -52,15 +52,44 @@ spec fn offends(lines: [Line], at: Int, stations: Stations) -> Bool {
   }
 }
 
+// Whether `reopened` has just these lines, in order and each with a line ending, and our comment
+// after each one that offends and no other.
+spec fn is_marked(reopened: [u8], texts: [Text], lines: [Line], stations: Stations) -> Bool {
+  require texts.size == lines.size
+
+  parts = reopened.parts('\n')
+  parts.size == texts.size + 1 and parts[texts.size].size == 0 and every at, text in texts {
+    if offends(lines, at, stations) {
+      parts[at].starts_with(text.bytes + "  " + marker)
+    } else {
+      parts[at] == text.bytes
+    }
+  }
+}
+
 pub fn judge(text: Str, stations: Stations) -> Verdict {
   claim if result is :accepted(accepted) { is_sound(accepted, stations) }
 
   // It's refused if a line offends, and otherwise only for having too few picks.
-  spec read = lines_without_refusals(text).map(line => picks.read_line(line))
+  spec typed = lines_without_refusals(text)
+  spec read = typed.map(line => picks.read_line(line))
   spec is_faulty = any at in 0..read.size { offends(read, at, stations) }
-  claim if is_faulty { result is :refused(_) }
+  claim if is_faulty {
+    result is :refused(reopened) and is_marked(reopened, typed, read, stations)
+  }
+
   claim if not is_faulty and locator.is_locatable(picks_in(read)) {
     result == :accepted(picks_in(read))
+  }
+
+  claim (result == :emptied) == every line in read { line == :blank }
+
+  // With too few picks, every line comes back as it was, below one line of ours.
+  claim if not is_faulty and not locator.is_locatable(picks_in(read)) and result != :emptied {
+    result is :refused(reopened) and {
+      parts = reopened.bytes.parts('\n')
+      parts[0].starts_with(marker) and parts[1..] == typed.map(line => line.bytes) + [""]
+    }
   }
 
   texts = lines_without_refusals(text)
@@ -114,10 +143,14 @@ fn later_p(lines: [Line], pick: Pick) -> Pick? {
 }
 
 fn Problem.message(self, stations: Stations) -> Text {
+  claim not result.has('\n')
+
   match self {
     :malformed(reason) => reason.message
     :unknown_channel(id) => {
-      known = stations.channels_at(id.station).join(", ")
+      channels = stations.channels_at(id.station)
+      known = channels.join(", ")
+      proof joins_on_one_line(channels)
       hint = if known.is_empty() { "no station {id.station}" } else { "{known} at {id.station}" }
       "channel {id.channel} isn't in the station list, which has {hint}"
     }
@@ -126,9 +159,20 @@ fn Problem.message(self, stations: Stations) -> Text {
   }
 }
 
+proof fn joins_on_one_line(words: [Text]) {
+  require every word in words { not word.has('\n') }
+  claim not words.join(", ").has('\n')
+
+  if words.size > 0 { joins_on_one_line(words[..words.size - 1]) }
+}
+
 fn with_comments(texts: [Text], problems: [Problem?], stations: Stations) -> List<Text> {
   require texts.size == problems.size
   claim result.size == texts.size
+  claim every at, text in texts {
+    if not text.has('\n') { not result[at].has('\n') }
+  }
+
   claim every at in 0..texts.size {
     if problems[at] is none {
       result[at] == texts[at]
@@ -145,6 +189,8 @@ fn with_comments(texts: [Text], problems: [Problem?], stations: Stations) -> Lis
 
 // The sheet's lines, less the comments from an earlier refusal.
 fn lines_without_refusals(text: Str) -> List<Text> {
+  claim every line in result { not line.has('\n') }
+
   var kept = List<Text>()
   for line in text.trim_prefix("\u{feff}").lines() {
     (before, refusal) = line.cut_text(marker)
@@ -158,4 +204,10 @@ fn lines_without_refusals(text: Str) -> List<Text> {
   kept
 }
 
-fn join_lines(lines: [Text]) -> Text { lines.join("\n") + "\n" }
+fn join_lines(lines: [Text]) -> Text {
+  claim if lines.size > 0 and every line in lines { not line.has('\n') } {
+    result.bytes.parts('\n') == lines.map(line => line.bytes) + [""]
+  }
+
+  lines.join("\n") + "\n"
+}

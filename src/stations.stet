@@ -48,5 +48,7 @@ pub fn Stations.sensor(self, id: PickId) -> Sensor {
 }
 
 pub fn Stations.channels_at(self, station: Str) -> List<Text> {
+  claim every channel in result { not channel.has('\n') }
+
   @sensors.filter_map((key, _) => if key.0 == station { Text(key.1) } else { none })
 }
