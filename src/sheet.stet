@@ -111,6 +111,8 @@ pub fn judge(text: Str, stations: Stations) -> Verdict {
 }
 
 fn picks_in(lines: [Line]) -> List<Pick> {
+  claim result.map(pick => Line.pick(pick)) == lines.filter(line => line is :pick(_))
+
   lines.filter_map(line => if line is :pick(pick) { pick } else { none })
 }
 
@@ -189,19 +191,29 @@ fn with_comments(texts: [Text], problems: [Problem?], stations: Stations) -> Lis
 
 // The sheet's lines, less the comments from an earlier refusal.
 fn lines_without_refusals(text: Str) -> List<Text> {
+  claim result == text.trim_prefix("\u{feff}").lines().filter_map(line => without_refusal(line))
   claim every line in result { not line.has('\n') }
 
-  var kept = List<Text>()
-  for line in text.trim_prefix("\u{feff}").lines() {
-    (before, refusal) = line.cut_text(marker)
-    if refusal is none {
-      kept.push(line)
-    } else if not before.is_blank() {
-      kept.push(before.trim_end())
+  text.trim_prefix("\u{feff}").lines().filter_map(line => without_refusal(line))
+}
+
+// It's none if our comment was all that the line had.
+fn without_refusal(line: Str) -> Text? {
+  claim if not line.contains(marker) { result == some(line) }
+  claim if line.contains(marker) {
+    any at in 0..line.size {
+      appears_at(line, marker, at) and match result {
+        some(kept) => kept == line[..at].trim_end()
+        none => line[..at].is_blank()
+      }
     }
   }
 
-  kept
+  claim if result is some(kept) { not kept.contains(marker) }
+
+  (before, refusal) = line.cut_text(marker)
+  if refusal is none { return Text(line) }
+  if before.is_blank() { none } else { Text(before.trim_end()) }
 }
 
 fn join_lines(lines: [Text]) -> Text {
