@@ -24,8 +24,48 @@ pub data GaveUp { reason: Reason, draft: Draft? = none }
 pub fn edit_picks(event: [Pick], stations: Stations) -> List<Pick> fails GaveUp {
   claim if succeeds { sheet.is_sound(result, stations) }
 
+  // It succeeds just when the last sheet that was saved is accepted, and with that sheet's picks.
+  claim succeeds
+    == (last user.any_editor returned :saved(text) and sheet.judge(text, stations) is :accepted(_))
+  claim if succeeds {
+    last user.any_editor returned :saved(text) and sheet.judge(text, stations) == :accepted(result)
+  }
+
+  // The editor first gets the event's sheet, and after that only the last one with its comments.
+  claim before user.any_editor(opened, _, _) {
+    if user.any_editor called {
+      last user.any_editor returned :saved(text) and sheet.judge(text, stations) == :refused(opened)
+    } else {
+      opened == sheet.write(event)
+    }
+  }
+
+  // A refused sheet is reopened, unless it would be the very one that was just closed.
+  claim if last user.any_editor(opened, _, _) returned :saved(text)
+      and sheet.judge(text, stations) is :refused(commented) {
+    commented == opened
+  }
+
+  // Once a sheet has been refused, giving up leaves a draft, unless the analyst emptied the sheet.
+  // A draft that the editor didn't leave itself is the last sheet that was refused.
+  claim if fails GaveUp { reason, draft: none } {
+    reason is :emptied or (user.any_editor.calls.size == 1 and reason is not :still_refused)
+  }
+
+  claim if fails GaveUp { draft: some(draft), .. } {
+    (last keep returned kept and identical(kept, draft))
+      or (last user.any_editor returned :draft_left(path, _)
+        and identical(draft, Draft.saved(path)))
+  }
+
+  claim before keep(kept) {
+    last sheet.judge returned :refused(commented) and kept == commented
+  }
+
   var shown = sheet.write(event), is_reopened = false
   loop {
+    invariant is_reopened == (user.any_editor.calls.size > 0)
+
     edited = open_editor(shown) catch e {
       // A reopened sheet holds edits that are nowhere else.
       fail if is_reopened and e.draft is none { GaveUp { ..e, draft: keep(shown) } } else { e }
@@ -60,6 +100,11 @@ fn open_editor(text: Str) -> Text fails GaveUp {
 }
 
 fn keep(text: Str) -> Draft {
+  claim match result {
+    :saved(path) => io.save_private(path, text) returned _
+    :unsaved(held) => held == text
+  }
+
   path: Path = "{io.temp_folder()}/refused-{codec.hex(Random.bytes(8))}.picks"
   io.save_private(path, text) catch _ { return :unsaved(text) }
   :saved(path)
