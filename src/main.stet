@@ -2,6 +2,7 @@
 import cli
 import io
 import system
+import user
 import ./changes
 import ./editing { GaveUp }
 import ./locator { Network }
@@ -27,6 +28,11 @@ Options is cli.Cli {
 
 // `compare` has to be given a sound sheet, and nothing else may relocate.
 claim never uses locator.Network.locate except [changes.compare]
+
+// Only `run` saves to a file that the analyst named. The others are new files in the temp folder.
+claim never uses files except [files.read, io.save, io.save_private, user.any_editor]
+claim never uses io.save_private except [editing.keep, user.any_editor]
+claim never uses io.save except [run]
 
 table Exit  | code: u8 {
   gave_up   | 1
@@ -88,7 +94,48 @@ fn refuse_input_as_out(options: Options) {
   }
 }
 
+spec fn is_apart(path: Path, input: cli.File) -> Bool {
+  io.is_same_file(path, input.path()) returned false
+}
+
 fn run(options: Options) {
+  // The editor gets the event's picks, and what's relocated is what came back from it.
+  claim before editing.edit_picks(event, listed) {
+    read_event(options.event) returned event
+      and last read_network returned network
+      and identical(network.stations, listed)
+  }
+
+  claim before changes.compare(network, event, edited) {
+    read_event(options.event) returned event
+      and (last read_network returned given and identical(given, network))
+      and editing.edit_picks returned edited
+  }
+
+  // Nothing is printed but that comparison's report, and it's printed even if the save fails.
+  claim never uses Stdout except [Console.print]
+  claim before Console.print(printed) {
+    Console.print never called
+      and last changes.compare returned comparison
+      and last read_network returned network
+      and printed == report.write(comparison, network.model).trim_end()
+  }
+
+  claim (Console.print called) == (editing.edit_picks returned _)
+
+  // Only the edited picks are saved, only to --out, and only if that's none of the inputs.
+  claim before io.save(path, bytes, _) {
+    options.out is some(out)
+      and path == out.path()
+      and is_apart(path, options.event)
+      and is_apart(path, options.stations)
+      and is_apart(path, options.model)
+      and last editing.edit_picks returned edited
+      and bytes == picks.write(edited).bytes
+  }
+
+  claim if succeeds and options.out is not none { io.save returned _ }
+
   event = read_event(options.event)
   network = read_network(options)
   refuse_input_as_out(options)

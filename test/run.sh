@@ -56,5 +56,27 @@ expect_text drafts/refused-*.picks "# REFUSED: channel BHZ isn't in the station 
 edit_with 1 no-such-editor
 expect_text err 'the editor exited with code 127'
 
+# A link to an input is that input.
+ln -s event.picks soft
+ln model.csv hard
+for link in soft hard; do
+  expect_exit 2 env EDITOR=true "$PROGRAM" event.picks -s stations.csv -m model.csv -o "$link"
+  expect_text err "$link: --out can't be one of the input files"
+done
+
+# This editor takes the temp folder away from a refused sheet, so no draft can be saved.
+cat > editor <<'END'
+if grep -q REFUSED "$1"; then rm -r "$(dirname "$1")"; exit 1; fi
+sed -i s/06.191/01.191/ "$1"
+END
+edit_with 1 "sh editor"
+[ ! -s out ]
+expect_text err '01.191Z  0.500  # REFUSED: this S comes before'
+expect_text err "Your edits couldn't be saved, and are printed above"
+
+for input in event.picks stations.csv model.csv; do
+  cmp "$input" "$(dirname "$0")/../example/$input"
+done
+
 expect_exit 0 "$PROGRAM" --help
 expect_text out usage
