@@ -162,14 +162,11 @@ const first_damping = 1e-4
 fn Fit.descend(self, start: Trial, depth: Depth, min_gain: F64 = 0.0) -> Trial {
   var best = start, damping = first_damping
   for _ in 0..max_steps {
-    var step = best.step(damping, depth)
-
-    // A step that's cut off at the top or the bottom would be the wrong one for the epicenter.
-    if @is_blocked(best.depth_km, step.z) { step = best.step(damping, :held) }
+    step = @allowed_step(best, damping, depth)
     if step.length() < settled_km { break }
 
     if step.is_finite() {
-      next = @trial(best.place.moved(step.x, step.y), best.depth_km + step.z)
+      next = @stepped(best, step)
       if next.misfit < best.misfit {
         if next.misfit > best.misfit * (1.0 - min_gain) { return next }
 
@@ -185,8 +182,16 @@ fn Fit.descend(self, start: Trial, depth: Depth, min_gain: F64 = 0.0) -> Trial {
   best
 }
 
-fn Fit.is_blocked(self, depth_km: F64, down_km: F64) -> Bool {
-  depth_km == if down_km < 0.0 { @model.top_km } else { max_depth_km }
+// A step that's cut off at the top or the bottom would be the wrong one for the epicenter, so the
+// depth is held there.
+fn Fit.allowed_step(self, from: Trial, damping: F64, depth: Depth) -> Vec3<F64> {
+  step = from.step(damping, depth)
+  limit_km = if step.z < 0.0 { @model.top_km } else { max_depth_km }
+  if from.depth_km == limit_km { from.step(damping, :held) } else { step }
+}
+
+fn Fit.stepped(self, from: Trial, step: Vec3<F64>) -> Trial {
+  @trial(from.place.moved(step.x, step.y), from.depth_km + step.z)
 }
 
 // Depth is the least certain unknown, so it's only freed once the epicenter is close. The free
@@ -194,6 +199,48 @@ fn Fit.is_blocked(self, depth_km: F64, down_km: F64) -> Bool {
 fn Fit.settle(self, place: Place, depth_km: F64) -> Trial {
   near = @descend(@trial(place, depth_km), :held)
   @descend(@descend(near, :free), :held)
+}
+
+const max_slides = 30
+const slide_dampings = [1e-8, 1e-6, 1e-4, 1e-2]
+const slide_gain_seconds = 1e-6
+
+// Where one ray overtakes another, the misfit has a crease. A descent stalls in it, since each step
+// climbs the far side. So this moves along the crease for as long as that helps.
+fn Fit.slide(self, start: Trial) -> Trial {
+  var best = start
+  for _ in 0..max_slides {
+    along = @along_crease(best) else break
+    for damping in slide_dampings {
+      step = @allowed_step(along, damping, :free)
+      if step.is_finite() { best = @better(best, @descend(@stepped(along, step), :free)) }
+    }
+
+    if @score(along) - @score(best) < slide_gain_seconds { break }
+  }
+
+  best
+}
+
+const across_km = 1e-3
+
+// In s²/km², and far above what the picks add to the normal equations.
+const crease_stiffness = 100.0
+
+// Returns the trial with normal equations that resist a step across its crease. That's the
+// direction in which the slope jumps between the two sides. It's none if there's no slope.
+fn Fit.along_crease(self, trial: Trial) -> Trial? {
+  nudge = trial.downhill.scale(across_km / trial.downhill.length())
+  if not nudge.is_finite() { return none }
+
+  jump = @stepped(trial, nudge).downhill - trial.downhill
+  across = jump.scale(1.0 / jump.length())
+  var along = trial
+  for row, share in [across.x, across.y, across.z] {
+    along.normal[row] += across.scale(share * crease_stiffness)
+  }
+
+  along
 }
 
 // The fewer arrivals there are, the more false minima, and the less a start costs. So a scatter has
@@ -265,7 +312,7 @@ fn Fit.search(self) -> Trial {
     if (best.depth_km - from.depth_km).abs() < same_depth_km { break }
   }
 
-  best
+  @slide(best)
 }
 
 fn Fit.better(self, best: Trial, other: Trial) -> Trial {

@@ -156,6 +156,23 @@ test "of two sources that fit exactly, the near one is chosen over one 10,000 km
   expect_found(sparse, -9.497731, -91.037331, 2.0118)
 }
 
+test "a descent that stalls where two rays cross goes on along the crease" {
+  (sample, picks) = sparse_event(
+    "0,3.03,1.77\n5.05,3.46,2.07\n5.99,4.15,2.49\n20.06,4.48,2.42\n25.39,5.69,3.35",
+    """
+      S1  -51.86888  80.61721   141  P   978  0.25
+      S2  -51.85155  80.60661  2003  P  1969  1
+      S3  -51.86185  80.59233     0  P  1038  0.5
+      S4  -51.86554  80.61749  1916  P  1474  0.5
+      """,
+  )
+
+  // The crease is long and nearly level, so only the fit is compared.
+  origin = sample.locate(picks)
+  expect rms_at(sample, picks, origin.place, origin.depth_km)
+    <= rms_at(sample, picks, Place { latitude: -52.798154, longitude: 80.493831 }, 0.0212) + 1e-4
+}
+
 test "a pick of weight 0 has a residual, and doesn't move the origin" {
   var picks = event()
   picks[3] = Pick { ..picks[3], time: picks[3].time + 2s, weight: 0 }
