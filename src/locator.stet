@@ -244,11 +244,12 @@ fn Fit.along_crease(self, trial: Trial) -> Trial? {
 }
 
 // The fewer arrivals there are, the more false minima, and the less a start costs. So a scatter has
-// this many starts divided by the arrivals.
-const scatter_work = 1000
+// this many starts divided by the square of the arrivals.
+const scatter_work = 8000
 const min_scatter_starts = 8
 const scatter_gain = 1e-3
 const median_depth_km = 5.0
+const above_interface_km = 0.5
 
 // The fractions of these numbers' multiples fill a cube evenly, however many are taken. They're
 // the powers of 1 / x, where x⁴ = x + 1.
@@ -262,13 +263,12 @@ fn spread(share: F64) -> F64 { (share / (1.0 - share)).powi(2) }
 // Descends roughly from starts at all bearings, distances and depths, and settles the best. Half
 // of them are within `radius_km` of `center`.
 fn Fit.scatter(self, center: Place, radius_km: F64) -> Trial {
-  ends = List.filled_by(max(scatter_work / @arrivals.size, min_scatter_starts), index => {
+  starts = max(scatter_work / @arrivals.size / @arrivals.size, min_scatter_starts)
+  ends = List.filled_by(starts, index => {
     [out, around, down] = arrays.map(strides, stride => fraction(0.5 + stride * F64(index)))
     (km, bearing) = (radius_km * spread(out), tau * around)
-    start = @trial(
-      center.moved(km * bearing.cos(), km * bearing.sin()),
-      @model.top_km + median_depth_km * spread(down),
-    )
+    place = center.moved(km * bearing.cos(), km * bearing.sin())
+    start = @trial(place, @start_depth_km(index, down))
 
     // Some minima are only reached if the depth is held at first, and others only if it isn't.
     near = if index % 2 == 0 { start } else { @descend(start, :held, scatter_gain) }
@@ -277,6 +277,17 @@ fn Fit.scatter(self, center: Place, radius_km: F64) -> Trial {
 
   best = ends.min_by(end => @score(end)) else panic("there are starts")
   @settle(best.place, best.depth_km)
+}
+
+// A minimum just above an interface, where head waves take over, can be too narrow to reach from
+// any other depth. So every third start is above one of them.
+fn Fit.start_depth_km(self, index: Size, share: F64) -> F64 {
+  interfaces = @model.interfaces()
+  if index % 3 == 2 and not interfaces.is_empty() {
+    interfaces[index / 3 % interfaces.size] - above_interface_km * share
+  } else {
+    @model.top_km + median_depth_km * spread(share)
+  }
 }
 
 // In km below the model's top.

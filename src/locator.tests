@@ -156,6 +156,26 @@ test "of two sources that fit exactly, the near one is chosen over one 10,000 km
   expect_found(sparse, -9.497731, -91.037331, 2.0118)
 }
 
+test "a narrow minimum just above an interface is found" {
+  sparse = sparse_event(
+    "0,3.21,1.78\n2.34,4.01,2.40\n4.76,4.80,2.69",
+    """
+      S1  10.21962  -147.43035  -239  P  2276  0.25
+      S1  10.21962  -147.43035  -239  S  3852  1
+      S2  10.18493  -147.52914     0  P  1813  0.5
+      S2  10.18493  -147.52914     0  S  3370  1
+      S3  10.29780  -147.41753  1509  P  3540  0.5
+      S3  10.29780  -147.41753  1509  S  6538  0.25
+      S4  10.20510  -147.45590     0  P  1830  0.25
+      S4  10.20510  -147.45590     0  S  2995  0.25
+      S5  10.25008  -147.41499     0  P  2743  1
+      S5  10.25008  -147.41499     0  S  5060  1
+      """,
+  )
+
+  expect_found(sparse, 10.21989, -147.49615, 4.648)
+}
+
 test "a descent that stalls where two rays cross goes on along the crease" {
   (sample, picks) = sparse_event(
     "0,3.03,1.77\n5.05,3.46,2.07\n5.99,4.15,2.49\n20.06,4.48,2.42\n25.39,5.69,3.35",

@@ -41,6 +41,9 @@ pub fn read(text: Str) -> Model {
   Model { top_km: first.top_km, p: stack(rows, row => row.vp), s: stack(rows, row => row.vs) }
 }
 
+// The depths at which one layer gives way to the next.
+pub fn Model.interfaces(self) -> List<F64> { @p.layers[1..].map(layer => layer.top) }
+
 fn stack(rows: [Row], speed: fn(Row) -> F64) -> Profile {
   layers = List.filled_by(rows.size, index => Layer {
     top: if index == 0 { -F64.infinity() } else { rows[index].top_km },
