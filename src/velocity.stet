@@ -132,11 +132,11 @@ fn Profile.head_wave<T: Elementary>(self, slowness: F64, distance: T, legs: [(T,
 
 // The horizontal slowness of the ray that covers `distance` on its way between two depths.
 fn Profile.direct_slowness(self, distance: F64, upper: F64, lower: F64) -> F64 {
-  crossed = @layers.filter(layer => layer.overlap(upper, lower) > 0.0)
-  fastest = crossed.min_by(layer => layer.slowness) else {
-    level = @layers.first_where(layer => upper < layer.bottom) else panic("the last has no bottom")
-    return level.slowness
-  }
+  first = @layers.find_where(layer => upper < layer.bottom) else panic("the last has no bottom")
+  if upper == lower { return @layers[first].slowness }
+
+  crossed = @layers[first..@layers.partition_point(layer => layer.top < lower)]
+  fastest = crossed.min_by(layer => layer.slowness) else panic("the depths differ")
 
   // This solves for the tangent of the ray's angle from the vertical in the fastest layer. The
   // reach is a concave function of that, so Newton's method climbs to the answer from 0.
