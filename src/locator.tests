@@ -223,6 +223,32 @@ test "it takes four arrivals with a weight, at three stations" {
   expect not is_locatable(event()[..4]) and not is_locatable([])
 }
 
+type FewStations = Int where 0 <= it <= 3
+
+test "arrivals and stations are counted as a plain loop counts them" (
+  drawn: [(FewStations, Bool, Phase, Bool); 7],
+) {
+  picks = drawn.map(((station, is_north, phase, is_used)) => {
+    pick(
+      "S{station}",
+      if is_north { "HHN" } else { "HHZ" },
+      phase,
+      0,
+      if is_used { 0.001 } else { 0 },
+    )
+  })
+
+  var arrival_count = 0, station_count = 0
+  for station in 0..=3 {
+    phases =
+      Phase.all.count(phase => drawn.any(one => one.0 == station and one.2 == phase and one.3))
+    arrival_count += phases
+    if phases > 0 { station_count += 1 }
+  }
+
+  expect is_locatable(picks) == (arrival_count >= 4 and station_count >= 3)
+}
+
 // Few values, so that stations often share a site, a row or a pole, or are half a world apart.
 table Site      | cells: Str {
   pole          | "90,0,2800"

@@ -16,6 +16,7 @@ test "a malformed line says which column is wrong" {
   expect reason_for("ALD HHZ P 2027-01-07T08:15:03Z") == :columns
   expect reason_for("ALD HHZ P 2027-01-07T08:15:03Z 1 1") == :columns
   expect reason_for("ÅLD HHZ P 2027-01-07T08:15:03Z 1") == :code
+  expect reason_for("ALD HÅZ P 2027-01-07T08:15:03Z 1") == :code
   expect reason_for("ALD HHZ Pn 2027-01-07T08:15:03Z 1") == :phase
 
   bad_time = each("08:15:03", "2027-02-30T08:15:03Z", "2027-01-07T08:15:03", "0000-01-01T00:00:00Z")

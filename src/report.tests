@@ -89,3 +89,28 @@ test "each printed change is the printed new residual minus the old" (
     expect ms[2] == ms[1] - ms[0]
   }
 }
+
+type SmallMs = Int where -12_000 <= it <= 12_000
+
+// Reads a residual's cell, in which "-" stands for none.
+fn ms_in(cell: Str) -> Int? { cell.replace(".", "").to_int() }
+
+fn as_seconds(ms: Int?) -> Seconds? { Seconds.units(try ms) }
+
+test "each row's residuals are printed as they are, and a missing one as a dash" (
+  drawn: List<(SmallMs?, SmallMs?)>,
+) {
+  rows = drawn.map(((before, after)) => Row {
+    pick: pick("ALD", "HHZ", :p, 0),
+    history: :added,
+    old_residual: as_seconds(before),
+    new_residual: as_seconds(after),
+  })
+
+  lines = residuals(rows).lines()[1..].map(line => Text(line))
+  expect lines.size == drawn.size
+  for at, (before, after) in drawn {
+    change: Int? = if before is some(from) and after is some(to) { to - from } else { none }
+    expect lines[at].words().list()[5..8].map(cell => ms_in(cell)) == [before, after, change]
+  }
+}

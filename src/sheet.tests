@@ -16,6 +16,23 @@ test "a sheet that isn't edited gives back the event's picks" {
   expect verdict(each("", "\u{feff}") + write(event())) == :accepted(event())
 }
 
+// Up to a second after each of the sample's picks, so that no S comes before its P.
+type LateMicros = Int where 0 <= it <= 1_000_000
+
+test "nor does a sheet change any time or weight, to the last digit" (
+  drawn: [(LateMicros, picks.Weight); 12],
+) {
+  var noisy = event()
+  for at, (micros, weight) in drawn {
+    noisy[at].time += 1us * micros
+
+    // The first three stations keep enough weight to locate.
+    if at >= 6 { noisy[at].weight = weight }
+  }
+
+  expect verdict(write(noisy).replace("\n", each("\n", "\r\n"))) == :accepted(noisy)
+}
+
 test "an S before its station's P gets a comment, across channels and at weight 0" {
   s = "ALD HHN S 2027-01-07T08:15:01.999999Z 0  # emergent"
   p = "ALD HHZ P 2027-01-07T08:15:02Z 1"
