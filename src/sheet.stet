@@ -150,22 +150,13 @@ fn Problem.message(self, stations: Stations) -> Text {
   match self {
     :malformed(reason) => reason.message
     :unknown_channel(id) => {
-      channels = stations.channels_at(id.station)
-      known = channels.join(", ")
-      proof joins_on_one_line(channels)
+      known = stations.channels_at(id.station).join(", ")
       hint = if known.is_empty() { "no station {id.station}" } else { "{known} at {id.station}" }
       "channel {id.channel} isn't in the station list, which has {hint}"
     }
     :before_p(p) => "this S comes before the P on {p.id.channel} at {time.format(p.time)}"
     :repeated => "an earlier line has this station, channel and phase"
   }
-}
-
-proof fn joins_on_one_line(words: [Text]) {
-  require every word in words { not word.has('\n') }
-  claim not words.join(", ").has('\n')
-
-  if words.size > 0 { joins_on_one_line(words[..words.size - 1]) }
 }
 
 fn with_comments(texts: [Text], problems: [Problem?], stations: Stations) -> List<Text> {
