@@ -4,6 +4,8 @@
 - **Where does the old origin come from?** The spec wants an unchanged sheet to give the same origin, and an origin from another locator wouldn't. So an event is just its picks, and the old origin is located from them in the same way as the new one. Every printed change then comes from the edit.
 - **Are the corrected picks saved?** The spec only prints. So the event's file is never changed, and the picks are saved only if `--out` names another file.
 - **Is an S at exactly the time of its P refused?** The spec says "before", so it's accepted.
+- **Should the origin be kept near the network?** The spec sets no limit, so it's the best fit anywhere on Earth. With a few noisy picks that's sometimes hundreds or thousands of km away, where flat layers mean little, and the report doesn't warn of it. A limit would change rule 5.
+- **Is a search that very rarely misses good enough for rule 5?** It starts from many places but can't guarantee the best fit, and README.md says how often it has missed. A guarantee would take a different and much slower kind of search.
 
 ## Rules that must always hold
 1. Nothing is relocated from a sheet where a station's S comes before its P, or that names a channel that isn't in the station list.
@@ -18,6 +20,7 @@
 - A pick is known by its station, channel and phase, so changing one of those shows as a drop and an addition. An added pick has no old residual, a dropped one has no new residual, and neither has a change.
 - The sheet first opens with no comments, even if the event already breaks a rule. The old origin uses the event's picks as they are, less any on unlisted channels. If that leaves too few, there's no old origin and there are no old residuals.
 - An event's file with a malformed or repeated line is a bad input, and the editor doesn't open.
+- Anything typed after a `# REFUSED: ` on its line is cleared along with that comment.
 - Comments in the event's file aren't copied to the sheet, and those in the sheet aren't copied to `--out`.
 - `--out` replaces a file that's there, but is refused if it's one of the inputs. If it can't be saved, the report is still printed.
 - The fit minimizes the sum of weight × residual². One phase on two channels of a station is two picks in the fit, but one arrival toward the four that are needed.
