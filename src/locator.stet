@@ -1,6 +1,5 @@
 // Finds the origin with the least weighted sum of squared residuals, by Geiger's method with
 // Levenberg-Marquardt damping.
-import arrays
 import math { tau }
 import vectors { Vec3, vec3 }
 import extra/dual { Dual, Elementary }
@@ -255,7 +254,10 @@ const above_interface_km = 0.5
 // the powers of 1 / x, where x⁴ = x + 1.
 const strides = [0.8191725133961645, 0.6710436067037893, 0.5497004779019703]
 
-fn fraction(x: F64) -> F64 { x - x.floor() }
+fn nth_share(index: Size, axis: Size) -> F64 {
+  multiple = 0.5 + strides[axis] * F64(index)
+  multiple - multiple.floor()
+}
 
 // Turns a fraction into a factor that's under 1 half of the time, and over 100 once in 11.
 fn spread(share: F64) -> F64 { (share / (1.0 - share)).powi(2) }
@@ -265,7 +267,7 @@ fn spread(share: F64) -> F64 { (share / (1.0 - share)).powi(2) }
 fn Fit.scatter(self, center: Place, radius_km: F64) -> Trial {
   starts = max(scatter_work / @arrivals.size / @arrivals.size, min_scatter_starts)
   ends = List.filled_by(starts, index => {
-    [out, around, down] = arrays.map(strides, stride => fraction(0.5 + stride * F64(index)))
+    (out, around, down) = (nth_share(index, 0), nth_share(index, 1), nth_share(index, 2))
     (km, bearing) = (radius_km * spread(out), tau * around)
     place = center.moved(km * bearing.cos(), km * bearing.sin())
     start = @trial(place, @start_depth_km(index, down))
