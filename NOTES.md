@@ -5,7 +5,7 @@
 - **Are the corrected picks saved?** The spec only prints. So the event's file is never changed, and the picks are saved only if `--out` names another file.
 - **Is an S at exactly the time of its P refused?** The spec says "before", so it's accepted.
 - **Should the origin be kept near the network?** The spec sets no limit, so it's the best fit anywhere on Earth. With a few noisy picks that's sometimes hundreds or thousands of km away, where flat layers mean little, and the report doesn't warn of it. A limit would change rule 5.
-- **Is a search that very rarely misses good enough for rule 5?** It starts from many places but can't guarantee the best fit, and README.md says how often it has missed. A guarantee would take a different and much slower kind of search.
+- **Is a search that very rarely misses good enough for rule 5?** It starts from many places but can't guarantee the best fit, and README.md says how often it has missed. A guarantee would take a different kind of search, and probably a much slower one.
 
 ## Rules that must always hold
 1. Nothing is relocated from a sheet where a station's S comes before its P, or that names a channel that isn't in the station list.
