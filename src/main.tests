@@ -1,9 +1,9 @@
 // These tests run the real main on a simulated machine.
-import server/scenarios { CommandResult, read_file, run_command, write_file }
+import server/scenarios { CommandResult, read_file, run_command, start_command, write_file }
 import ./samples
 
 // Stands in for the shell that runs the editor. In its Nth run, it copies the sheet to shown-N.
-// Then it does what each line of keys-N says: "OLD => NEW", "clear" or "exit 1".
+// Then it does what each line of keys-N says: "OLD => NEW", "clear", "draw" or "exit 1".
 fn fake_editor(_program: Str) -> u8 {
   follow_keys() catch e { io.report(99, "fake editor: {e}") }
 }
@@ -19,6 +19,11 @@ fn follow_keys() -> u8 {
 
   for step in io.read_text("keys-{turn}").lines() {
     if step == "exit 1" { return 1 }
+    if step == "draw" {
+      Console.print("screen {turn}")
+      continue
+    }
+
     text = if step.cut_text(" => ") is (from, some(to)) { text.replace(from, to) } else { "" }
     io.save(sheet_file, text)
   }
@@ -162,5 +167,14 @@ test "if the picks can't be saved, the report still shows them" with scenarios {
     expect outcome.exit_code == 3 and outcome.stdout.contains("04.900Z")
     expect outcome.stderr
       == "picksheet: the picks weren't saved: gone/mended: no such file or folder\n"
+  })
+}
+
+test "with the report sent to a file, the editor still draws on the terminal" with scenarios {
+  with_editor(["draw\n04.800 => 01.800", "draw\n01.800 => 04.800"], () => {
+    tool = start_command(command, has_piped_output: true, has_terminal: true)
+    expect tool.wait_for_exit(1m) == 0
+    expect tool.terminal_output().words().list() == ["screen", "1", "screen", "2"]
+    expect tool.stdout() == run_command(command).stdout
   })
 }
