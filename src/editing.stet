@@ -2,6 +2,7 @@
 import codec
 import exec
 import io
+import terminal { NoTerminal }
 import user
 import ./picks { Pick }
 import ./sheet
@@ -87,6 +88,11 @@ pub fn edit_picks(event: [Pick], stations: Stations) -> List<Pick> fails GaveUp 
 }
 
 fn open_editor(text: Str) -> Text fails GaveUp {
+  // Standard output may be the report's file, and the editor has to draw on the terminal.
+  terminal.take_over_output(() => run_editor(text)) catch NoTerminal(_) { run_editor(text) }
+}
+
+fn run_editor(text: Str) -> Text fails GaveUp {
   outcome = user.any_editor(text, io.temp_folder(), ".picks") catch e {
     fail GaveUp { reason: :file_failed(e.unquoted()) }
   }
