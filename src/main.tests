@@ -178,3 +178,14 @@ test "with the report sent to a file, the editor still draws on the terminal" wi
     expect tool.stdout() == run_command(command).stdout
   })
 }
+
+test "if the report can't be printed, the edits are kept" with scenarios {
+  with_editor(["04.800 => 04.900"], () => {
+    tool = start_command(command)
+    tool.close_output()
+    expect tool.wait_for_exit(1m) == 3
+    expect tool.stderr().starts_with("picksheet: the report wasn't printed: ")
+    expect picks.read_event(draft_named_in(tool.stderr()))
+      == picks.read_event(event_text.replace("04.800", "04.900"))
+  })
+}
