@@ -105,7 +105,7 @@ fn run_editor(text: Str) -> Text fails GaveUp {
   }
 }
 
-fn keep(text: Str) -> Draft {
+pub fn keep(text: Str) -> Draft {
   claim match result {
     :saved(path) => io.save_private(path, text) returned _
     :unsaved(held) => held == text

@@ -136,6 +136,11 @@ fn run(options: Options) {
 
   claim if succeeds and options.out is not none { io.save returned _ }
 
+  // Accepted edits are never lost: they end up in the report, in --out or in a draft.
+  claim after editing.edit_picks returned edited {
+    io.write_stdout returned _ or io.save returned _ or editing.keep(picks.write(edited)) returned _
+  }
+
   event = read_event(options.event)
   network = read_network(options)
   refuse_input_as_out(options)
