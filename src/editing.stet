@@ -105,13 +105,14 @@ fn run_editor(text: Str) -> Text fails GaveUp {
   }
 }
 
+// Saves edits that would otherwise be lost, in a new file in the temp folder.
 pub fn keep(text: Str) -> Draft {
   claim match result {
     :saved(path) => io.save_private(path, text) returned _
     :unsaved(held) => held == text
   }
 
-  path: Path = "{io.temp_folder()}/refused-{codec.hex(Random.bytes(8))}.picks"
+  path: Path = "{io.temp_folder()}/edits-{codec.hex(Random.bytes(8))}.picks"
   io.save_private(path, text) catch _ { return :unsaved(text) }
   :saved(path)
 }

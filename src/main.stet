@@ -4,7 +4,7 @@ import io
 import system
 import user
 import ./changes
-import ./editing { GaveUp }
+import ./editing { Draft, GaveUp }
 import ./locator { Network }
 import ./picks { Pick }
 import ./report
@@ -34,10 +34,10 @@ claim never uses files except [files.read, io.save, io.save_private, user.any_ed
 claim never uses io.save_private except [editing.keep, user.any_editor]
 claim never uses io.save except [run]
 
-table Exit  | code: u8 {
-  gave_up   | 1
-  bad_setup | 2
-  not_saved | 3
+table Exit    | code: u8 {
+  gave_up     | 1
+  bad_setup   | 2
+  not_written | 3
 }
 
 // Why a run ended early.
@@ -71,16 +71,19 @@ fn stop_for(gave_up: GaveUp) -> Stop {
   }
 
   var message = "{gave_up.reason.message()}, so nothing was relocated"
-  match gave_up.draft {
-    some(:saved(path)) => message += ". Your edits are in {path}"
-    some(:unsaved(text)) => {
-      io.print_error(text)
-      message += ". Your edits couldn't be saved, and are printed above"
-    }
-    none => {}
-  }
-
+  if gave_up.draft is some(draft) { message += ". {hand_over(draft)}" }
   Stop { exit: :gave_up, message }
+}
+
+// Prints a draft that has no file, and returns a sentence that says where to find the edits.
+fn hand_over(draft: Draft) -> Text {
+  match draft {
+    :saved(path) => "Your edits are in {path}"
+    :unsaved(text) => {
+      io.print_error(text)
+      "Your edits couldn't be saved, and are printed above"
+    }
+  }
 }
 
 fn refuse_input_as_out(options: Options) {
@@ -113,15 +116,16 @@ fn run(options: Options) {
   }
 
   // Nothing is printed but that comparison's report, and it's printed even if the save fails.
-  claim never uses Stdout except [Console.print]
-  claim before Console.print(printed) {
-    Console.print never called
+  claim never uses Stdout except [io.write_stdout]
+  claim before io.write_stdout(printed) {
+    io.write_stdout never called
       and last changes.compare returned comparison
       and last read_network returned network
-      and printed == report.write(comparison, network.model).trim_end()
+      and printed == report.write(comparison, network.model).bytes
   }
 
-  claim (Console.print called) == (editing.edit_picks returned _)
+  claim (io.write_stdout called) == (editing.edit_picks returned _)
+  claim if succeeds { io.write_stdout returned _ }
 
   // Only the edited picks are saved, only to --out, and only if that's none of the inputs.
   claim before io.save(path, bytes, _) {
@@ -147,18 +151,24 @@ fn run(options: Options) {
 
   edited = editing.edit_picks(event, network.stations) catch e { fail stop_for(e) }
   comparison = changes.compare(network, event, edited)
-  printed = report.write(comparison, network.model)
 
-  // The save comes first, since a closed pipe ends the program. If it fails, the report is the only
-  // record of the edits, so that's still printed.
+  var faults = List<Text>()
   if options.out is some(out) {
     io.save(out.path(), picks.write(edited)) catch e {
-      Console.print(printed.trim_end())
-      fail Stop { exit: :not_saved, message: "the picks weren't saved: {e.unquoted()}" }
+      faults.push("the picks weren't saved: {e.unquoted()}")
     }
   }
 
-  Console.print(printed.trim_end())
+  is_saved = options.out is not none and faults.is_empty()
+  io.write_stdout(report.write(comparison, network.model)) catch e {
+    var fault = "the report wasn't printed: {e.unquoted()}"
+    if not is_saved { fault += ". {hand_over(editing.keep(picks.write(edited)))}" }
+    faults.push(fault)
+  }
+
+  if not faults.is_empty() {
+    fail Stop { exit: :not_written, message: faults.join(", and ") }
+  }
 }
 
 fn main() -> u8 {

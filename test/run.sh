@@ -51,7 +51,15 @@ expect_text out 'moved -0.6 s'
 
 edit_with 1 "sed -i /^ALD/s/HHZ/BHZ/"
 [ ! -s out ]
-expect_text drafts/refused-*.picks "# REFUSED: channel BHZ isn't in the station list"
+expect_text drafts/edits-*.picks "# REFUSED: channel BHZ isn't in the station list"
+
+# If neither the report nor --out can be written, a draft has the edits.
+rm drafts/*
+expect_exit 3 env EDITOR="sed -i s/06.191/05.591/" \
+  sh -c '"$PROGRAM" event.picks -s stations.csv -m model.csv -o gone/mended > /dev/full'
+expect_text err "the picks weren't saved: gone/mended: no such file or folder, and the report wasn't"
+expect_text err "Your edits are in $(ls "$TMPDIR"/*)"
+expect_text drafts/edits-*.picks 05.591Z
 
 edit_with 1 no-such-editor
 expect_text err 'the editor exited with code 127'
