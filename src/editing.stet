@@ -48,11 +48,18 @@ pub fn edit_picks(event: [Pick], stations: Stations) -> List<Pick> fails GaveUp 
   }
 
   // Once a sheet has been refused, giving up leaves a draft, unless the analyst emptied the sheet.
-  // A draft that the editor didn't leave itself is the last sheet that was refused.
   claim if fails GaveUp { reason, draft: none } {
     reason is :emptied or (user.any_editor.calls.size == 1 and reason is not :still_refused)
   }
 
+  claim if fails GaveUp { reason: :emptied, .. } { last sheet.judge returned :emptied }
+
+  // A file that the editor left has the latest edits, so it's always the draft.
+  claim if last user.any_editor returned :draft_left(path, _) {
+    fails GaveUp { draft: some(draft), .. } and identical(draft, Draft.saved(path))
+  }
+
+  // Any other draft is the last sheet that was refused.
   claim if fails GaveUp { draft: some(draft), .. } {
     (last keep returned kept and identical(kept, draft))
       or (last user.any_editor returned :draft_left(path, _)

@@ -97,8 +97,10 @@ fn refuse_input_as_out(options: Options) {
   }
 }
 
-spec fn is_apart(path: Path, input: cli.File) -> Bool {
-  io.is_same_file(path, input.path()) returned false
+spec fn is_no_input(path: Path, options: Options) -> Bool {
+  io.is_same_file(path, options.event.path()) returned false
+    and io.is_same_file(path, options.stations.path()) returned false
+    and io.is_same_file(path, options.model.path()) returned false
 }
 
 fn run(options: Options) {
@@ -131,11 +133,14 @@ fn run(options: Options) {
   claim before io.save(path, bytes, _) {
     options.out is some(out)
       and path == out.path()
-      and is_apart(path, options.event)
-      and is_apart(path, options.stations)
-      and is_apart(path, options.model)
+      and is_no_input(path, options)
       and last editing.edit_picks returned edited
       and bytes == picks.write(edited).bytes
+  }
+
+  // An --out that's an input is found before the analyst has done any work.
+  claim before editing.edit_picks(_, _) {
+    if options.out is some(out) { is_no_input(out.path(), options) }
   }
 
   claim if succeeds and options.out is not none { io.save returned _ }
