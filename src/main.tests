@@ -4,6 +4,7 @@ import ./samples
 
 // Stands in for the shell that runs the editor. In its Nth run, it copies the sheet to shown-N.
 // Then it does what each line of keys-N says: "OLD => NEW", "clear", "draw" or "exit 1".
+// In OLD and NEW, \n stands for a line break.
 fn fake_editor(_program: Str) -> u8 {
   follow_keys() catch e { io.report(99, "fake editor: {e}") }
 }
@@ -24,7 +25,8 @@ fn follow_keys() -> u8 {
       continue
     }
 
-    text = if step.cut_text(" => ") is (from, some(to)) { text.replace(from, to) } else { "" }
+    change = step.replace(`\n`, "\n")
+    text = if change.cut_text(" => ") is (from, some(to)) { text.replace(from, to) } else { "" }
     io.save(sheet_file, text)
   }
 
@@ -109,6 +111,20 @@ test "giving up on a refused sheet relocates nothing, and keeps the edits" with 
     expect outcome.exit_code == 1 and outcome.stdout == "" and read_file("shown-3") is none
     expect outcome.stderr.starts_with("picksheet: {reason}, so nothing was relocated. Your edits")
     expect draft_named_in(outcome.stderr).contains("01.800Z  0.500  # REFUSED")
+  })
+}
+
+test "what's typed at the end of a refused line is an edit, and is kept" with scenarios {
+  with_editor(["04.800Z  0.500 => 04.800Z", "\\nBRK =>  0.25\\nBRK"], () => {
+    outcome = run_command(command)
+    expect read_file("shown-3") is some(reopened) and reopened.contains(" 0.25")
+    expect draft_named_in(outcome.stderr).contains(" 0.25")
+  })
+}
+
+test "closing a refused sheet gives up at once, even if its line ended in a space" with scenarios {
+  with_editor(["04.800Z  0.500 => 01.800Z  0.500 "], () => {
+    expect run_command(command).exit_code == 1 and read_file("shown-3") is none
   })
 }
 
