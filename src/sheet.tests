@@ -120,3 +120,36 @@ test "any text that's refused comes back with a comment, and is refused again" (
     expect reopened.contains(marker) and verdict(reopened) is :refused(_)
   }
 }
+
+// What lines are made of, including parts of our own comment.
+table Piece | text: Str {
+  pick      | "ALD HHZ P 2027-01-07T08:15:02Z 1"
+  word      | "oops"
+  space     | " "
+  tab       | "\t"
+  hash      | "#"
+  refused   | "# REFUSED:"
+  line_end  | "\n"
+}
+
+fn sheet_of(pieces: [Piece]) -> Text { pieces.map(piece => piece.text).join("") }
+
+test "a refused sheet that's left alone comes back the same" (pieces: List<Piece>) {
+  if verdict(sheet_of(pieces)) is :refused(reopened) {
+    expect verdict(reopened) == :refused(reopened)
+  }
+}
+
+test "a word that's typed at the end of any line comes back on it" (pieces: List<Piece>) {
+  :refused(reopened) = verdict("oops\n{sheet_of(pieces)}") else panic("the first line offends")
+  lead = each("", " ", "  # ")
+  :refused(again) = verdict(reopened.replace("\n", "{lead}mine\n")) else panic("it still does")
+  expect again.lines().size == reopened.lines().size
+  expect again.lines().all(line => line.count("mine") == 1)
+}
+
+test "so does one after the comment about too few picks" {
+  :refused(reopened) = verdict(base.replace("EGG", "# EGG")) else panic("they're too few")
+  :refused(again) = verdict(reopened.replace("\nCOL HHZ", " mine\nCOL HHZ")) else panic("still")
+  expect again.count("mine") == 1 and again.count(marker) == 1
+}
