@@ -20,7 +20,7 @@
 - A pick is known by its station, channel and phase, so changing one of those shows as a drop and an addition. An added pick has no old residual, a dropped one has no new residual, and neither has a change.
 - The sheet first opens with no comments, even if the event already breaks a rule. The old origin uses the event's picks as they are, less any on unlisted channels. If that leaves too few, there's no old origin and there are no old residuals.
 - An event's file with a malformed or repeated line is a bad input, and the editor doesn't open.
-- Anything typed after a `# REFUSED: ` on its line is cleared along with that comment.
+- A refusal's comment runs from `# REFUSED:` to the next `#`, or to the line's end if that was deleted. It's rewritten each time, so a change inside it counts as no change. What's typed after it is kept, as a comment.
 - Comments in the event's file aren't copied to the sheet, and those in the sheet aren't copied to `--out`.
 - `--out` replaces a file that's there, but is refused if it's one of the inputs. If it can't be saved, the report is still printed.
 - The fit minimizes the sum of weight × residual². One phase on two channels of a station is two picks in the fit, but one arrival toward the four that are needed.

@@ -12,8 +12,11 @@ const instructions = """
 
   """
 
-// Begins each comment of ours, so that it can be told from the analyst's and cleared.
-const marker = "# REFUSED: "
+// A comment of ours runs from this to the next #, so that it can be cleared without taking what the
+// analyst typed after it.
+const marker = "# REFUSED:"
+
+fn refusal(reason: Str) -> Text { "{marker} {reason} #" }
 
 pub type Verdict =
   | accepted(List<Pick>)
@@ -104,7 +107,7 @@ pub fn judge(text: Str, stations: Stations) -> Verdict {
   if not locator.is_locatable(edited) {
     reason =
       "an origin needs {min_arrivals} arrivals with a weight above 0, at {min_stations} stations"
-    return :refused("{marker}{reason}\n{join_lines(texts)}")
+    return :refused("{refusal(reason)}\n{join_lines(texts)}")
   }
 
   :accepted(edited)
@@ -175,7 +178,7 @@ fn with_comments(texts: [Text], problems: [Problem?], stations: Stations) -> Lis
   }
 
   List.filled_by(texts.size, at => match problems[at] {
-    some(problem) => "{texts[at]}  {marker}{problem.message(stations)}"
+    some(problem) => "{texts[at]}  {refusal(problem.message(stations))}"
     none => texts[at]
   })
 }
@@ -191,20 +194,40 @@ fn lines_without_refusals(text: Str) -> List<Text> {
 // It's none if our comment was all that the line had.
 fn without_refusal(line: Str) -> Text? {
   claim if not line.contains(marker) { result == some(line) }
-  claim if line.contains(marker) {
-    any at in 0..line.size {
-      appears_at(line, marker, at) and match result {
-        some(kept) => kept == line[..at].trim_end()
-        none => line[..at].is_blank()
-      }
-    }
+  claim if line.contains(marker) and not cut_refusal(line).contains(marker) {
+    if cut_refusal(line).is_blank() { result is none } else { result == some(cut_refusal(line)) }
   }
 
   claim if result is some(kept) { not kept.contains(marker) }
+  claim if result is some(kept) and not line.has('\n') { not kept.has('\n') }
 
-  (before, refusal) = line.cut_text(marker)
-  if refusal is none { return Text(line) }
-  if before.is_blank() { none } else { Text(before.trim_end()) }
+  if not line.contains(marker) { return Text(line) }
+
+  // Lines that were joined can have several.
+  var kept = cut_refusal(line)
+  while kept.contains(marker) { kept = cut_refusal(kept) }
+  if kept.is_blank() { none } else { kept }
+}
+
+// Takes out the line's first comment of ours. Anything that was typed after it stays a comment.
+fn cut_refusal(line: Str) -> Text {
+  require line.contains(marker)
+
+  // What comes before the comment is kept, but for the two spaces that we put there. So is what
+  // comes after the next #, unless it's blank.
+  spec start = line.cut_text(marker).0.size
+  claim result.starts_with(line[..start].trim_suffix("  "))
+  claim if line[start + marker.size..].cut('#').1 is some(typed) and not typed.is_blank() {
+    result.ends_with("#{typed}") and result.size == start + 1 + typed.size
+  } else {
+    result.size <= start
+  }
+
+  claim if not line.has('\n') { not result.has('\n') }
+
+  (before, some(rest)) = line.cut_text(marker) else panic("it has the marker")
+  if rest.cut('#') is (_, some(typed)) and not typed.is_blank() { return "{before}#{typed}" }
+  before.trim_suffix("  ")
 }
 
 fn join_lines(lines: [Text]) -> Text {

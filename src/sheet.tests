@@ -36,7 +36,7 @@ test "nor does a sheet change any time or weight, to the last digit" (
 test "an S before its station's P gets a comment, across channels and at weight 0" {
   s = "ALD HHN S 2027-01-07T08:15:01.999999Z 0  # emergent"
   p = "ALD HHZ P 2027-01-07T08:15:02Z 1"
-  comment = "# REFUSED: this S comes before the P on HHZ at 2027-01-07T08:15:02.000Z"
+  comment = "# REFUSED: this S comes before the P on HHZ at 2027-01-07T08:15:02.000Z #"
   expect verdict("{s}\n{base}{p}") == :refused("{s}  {comment}\n{base}{p}\n")
 }
 
@@ -54,7 +54,7 @@ table Mistake | line: Str                          | comment: Str {
 
 test "each other mistake gets its comment, and only once" {
   mistake = each(Mistake.all)
-  reopened = "{base}{mistake.line}  # REFUSED: {mistake.comment}\n"
+  reopened = "{base}{mistake.line}  # REFUSED: {mistake.comment} #\n"
   expect verdict(base + mistake.line) == :refused(reopened)
   expect verdict(reopened) == :refused(reopened)
 }
@@ -68,7 +68,7 @@ test "a comment goes away once its line is mended" {
 
 test "too few picks get a comment at the top, and none at all cancel" {
   few = base.replace("EGG", "# EGG")
-  reopened = "# REFUSED: an origin needs 4 arrivals with a weight above 0, at 3 stations\n{few}"
+  reopened = "# REFUSED: an origin needs 4 arrivals with a weight above 0, at 3 stations #\n{few}"
   expect verdict(few) == :refused(reopened)
   expect verdict(reopened) == :refused(reopened)
   expect verdict(each("", "\n# nothing\n")) == :emptied
