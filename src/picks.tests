@@ -49,3 +49,10 @@ test "picks that are written read back the same" (drawn: List<(Phase, Micros, We
 
   expect read_event(write(picks)) == picks
 }
+
+// Two times could be put in the wrong order if either were read as another.
+test "a time is read as the one that was typed, or not at all" {
+  date = each("2016-12-31", "2015-06-30", "2024-02-29", "2027-02-29", "2027-04-31")
+  typed = "{date}T{each("23:59", "23:60", "24:00", "08:15")}:{each(0..=61).zero_pad(2)}.250Z"
+  if read_line("ALD HHZ P {typed} 1") is :pick(pick) { expect time.format(pick.time) == typed }
+}
