@@ -26,5 +26,5 @@
 - The fit minimizes the sum of weight × residual². One phase on two channels of a station is two picks in the fit, but one arrival toward the four that are needed.
 - If two sources fit equally well, as often happens with just four arrivals, the origin is the one nearer to the first station to record the event. The report doesn't mention the other.
 - The depth stays between the model's top and 800 km, and the report marks one that's held at either. The first layer reaches up to any station above it.
-- Codes are case-sensitive ASCII with no space or `#`. Times are kept to the microsecond and begin at the year 1. Weights have at most three decimals, and residuals are rounded to the millisecond.
+- Codes are case-sensitive ASCII with no space or `#`. Times are kept to the microsecond and begin at the year 1, and one in a leap second (`23:59:60`) is refused. Weights have at most three decimals, and residuals are rounded to the millisecond.
 - To catch wrong units, speeds have to be from 0.01 to 20 km/s with vs below vp, layer tops from -15 to 800 km, and elevations from -15,000 to 9,000 m.

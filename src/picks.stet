@@ -26,6 +26,7 @@ pub table Malformed | message: Str {
   code              | "a station's or a channel's code has to be ASCII"
   phase             | "the phase has to be P or S"
   time              | "the time has to look like 2027-01-07T08:15:03.250Z"
+  leap_second       | "the time can't be in a leap second"
   weight            | "the weight has to be from 0 to 1, with at most three decimals"
 }
 
@@ -62,6 +63,9 @@ fn read_pick(content: Str) -> Pick {
   // An origin comes before its picks, and a time before the year 0 couldn't be printed.
   arrival = time.parse(time_text) else fail Malformed.time
   if time.date(arrival).year == 0 { fail Malformed.time }
+
+  // A leap second is parsed as the second after it, which could put an S and its P out of order.
+  if time_text.contains(":60") { fail Malformed.leap_second }
 
   weight = Thousandths.read(weight_text) else fail Malformed.weight
   Pick { id, time: arrival, weight: Weight.of(weight) else fail Malformed.weight }

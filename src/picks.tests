@@ -22,6 +22,9 @@ test "a malformed line says which column is wrong" {
   bad_time = each("08:15:03", "2027-02-30T08:15:03Z", "2027-01-07T08:15:03", "0000-01-01T00:00:00Z")
   expect reason_for("ALD HHZ P {bad_time} 1") == :time
 
+  leap = each("2016-12-31T23:59:60Z", "2017-01-01T00:59:60.5+01:00")
+  expect reason_for("ALD HHZ P {leap} 1") == :leap_second
+
   bad_weight = each("-0.1", "1.001", "0.0001", "nan", "heavy")
   expect reason_for("ALD HHZ P 2027-01-07T08:15:03Z {bad_weight}") == :weight
 }
