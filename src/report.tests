@@ -1,3 +1,4 @@
+import ./earth
 import ./picks { Pick }
 import ./samples { epicenter, event, exact_picks, network, origin_time, pick }
 
@@ -66,6 +67,12 @@ test "so is one that only rounds to a limit" {
 
   origin = Origin { time: origin_time(), place: epicenter, depth_km, rms_seconds: 0.0 }
   expect origin_cells("new", origin, network().model).last() == last_cell
+}
+
+test "a coordinate that rounds to 0 has no sign" {
+  place = earth.Place { latitude: -0.00001, longitude: -0.00001 }
+  origin = Origin { time: origin_time(), place, depth_km: -0.001, rms_seconds: 0.0 }
+  expect origin_cells("new", origin, network().model)[2..5] == ["0.0000", "0.0000", "0.00"]
 }
 
 type ErrorMicros = Int where -400_000 <= it <= 400_000
