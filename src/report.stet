@@ -26,12 +26,13 @@ fn origins(comparison: Comparison, model: velocity.Model) -> Text {
 }
 
 fn origin_cells(label: Str, origin: Origin, model: velocity.Model) -> List<Text> {
+  // Rounding first keeps a tiny negative number from printing as -0.00.
   var cells: List<Text> = [
     label,
     time.format_ms((origin.time + 500us).round_down(1ms)),
-    origin.place.latitude.to_fixed(4),
-    origin.place.longitude.to_fixed(4),
-    origin.depth_km.to_fixed(2),
+    origin.place.latitude.round_to(4).to_fixed(4),
+    origin.place.longitude.round_to(4).to_fixed(4),
+    origin.depth_km.round_to(2).to_fixed(2),
     origin.rms_seconds.to_fixed(3),
   ]
 
