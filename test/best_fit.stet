@@ -7,6 +7,9 @@ import ./plain_search
 // Half of the last digit that's printed.
 const half_ms = 0.0005
 
+// Events whose best fit is hard to find.
+const hard_seeds = [1_005_305, 1_005_473]
+
 fn fault_in(seed: Int) -> Text? {
   event = made_up.event(seed)
   origin = event.network.locate(event.picks)
@@ -35,15 +38,15 @@ fn fault_in(seed: Int) -> Text? {
 fn is_near(a: F64, b: F64, tolerance: F64) -> Bool { (a - b).abs() <= tolerance }
 
 fn main() -> u8 {
-  (first, count) = match Env.args().map(argument => argument.to_int()) {
-    [] => (0, 1000)
-    [some(from), some(size)] => (from, size)
+  seeds = match Env.args().map(argument => argument.to_int()) {
+    [] => hard_seeds.list() + List.filled_by(1000, index => index)
+    [some(first), some(count)] => List.filled_by(count, index => first + index)
     else => panic("expected no arguments, or FIRST and COUNT")
   }
 
-  faults = cores.map(List.filled_by(count, index => first + index), seed => fault_in(seed))
-  for index, fault in faults {
-    if fault is some(message) { Console.print("event {first + index}: {message}") }
+  faults = cores.map(seeds, seed => fault_in(seed))
+  for at, fault in faults {
+    if fault is some(message) { Console.print("event {seeds[at]}: {message}") }
   }
 
   if faults.all(fault => fault is none) { 0 } else { 1 }
