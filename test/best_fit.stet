@@ -1,17 +1,30 @@
 // Locates made-up events, and checks each origin against a slow search. It's a script because it
-// needs optimized code. To try other events: stet run test/best_fit.stet -- FIRST COUNT
+// needs optimized code. To try other events: stet run test/best_fit.stet -- KIND FIRST COUNT
 import cores
-import ./made_up
+import ./made_up { Kind }
 import ./plain_search
 
 // Half of the last digit that's printed.
 const half_ms = 0.0005
 
 // Events whose best fit is hard to find.
-const hard_seeds = [1_005_305, 1_005_473]
+const hard_events: List<(Kind, Int)> = [
+  (:sparse, 1_005_305),
+  (:sparse, 1_005_473),
+  (:row, 350),
+  (:blunder, 1210),
+  (:blunder, 2642),
+  (:blunder, 2915),
+  (:blunder, 2948),
+  (:blunder, 3473),
+]
 
-fn fault_in(seed: Int) -> Text? {
-  event = made_up.event(seed)
+fn events(kind: Kind, first: Int, count: Int) -> List<(Kind, Int)> {
+  List.filled_by(count, index => (kind, first + index))
+}
+
+fn fault_in(kind: Kind, seed: Int) -> Text? {
+  event = made_up.event(kind, seed)
   origin = event.network.locate(event.picks)
   shown = plain_search.source_at(event, origin.place, origin.depth_km)
   if not event.network.model.top_km <= origin.depth_km <= 800.0 {
@@ -38,15 +51,20 @@ fn fault_in(seed: Int) -> Text? {
 fn is_near(a: F64, b: F64, tolerance: F64) -> Bool { (a - b).abs() <= tolerance }
 
 fn main() -> u8 {
-  seeds = match Env.args().map(argument => argument.to_int()) {
-    [] => hard_seeds.list() + List.filled_by(1000, index => index)
-    [some(first), some(count)] => List.filled_by(count, index => first + index)
-    else => panic("expected no arguments, or FIRST and COUNT")
+  chosen = match Env.args() {
+    [] => hard_events
+      + Kind.all.flat_map(kind => events(kind, 0, if kind == :sparse { 1000 } else { 100 }))
+    [kind, first, count] => events(
+      Kind.from_name(kind) else panic("KIND is one of made_up.Kind"),
+      first.to_int() else panic("FIRST is a number"),
+      count.to_int() else panic("COUNT is a number"),
+    )
+    else => panic("expected no arguments, or KIND, FIRST and COUNT")
   }
 
-  faults = cores.map(seeds, seed => fault_in(seed))
-  for at, fault in faults {
-    if fault is some(message) { Console.print("event {seeds[at]}: {message}") }
+  faults = cores.map(chosen, ((kind, seed)) => fault_in(kind, seed))
+  for at, (kind, seed) in chosen {
+    if faults[at] is some(message) { Console.print("{kind.name} event {seed}: {message}") }
   }
 
   if faults.all(fault => fault is none) { 0 } else { 1 }

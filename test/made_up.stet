@@ -10,46 +10,68 @@ import /src/velocity
 // `place` and `depth_km` are the true source, whose time is the epoch.
 pub data Event { network: Network, picks: List<Pick>, place: Place, depth_km: F64, radius_km: F64 }
 
+// Each kind but the first adds something that gives the misfit more false minima.
+pub type Kind =
+  | sparse   // four in five have three to five stations, against one in five of the other kinds
+  | row      // the stations are nearly in a line
+  | layered  // the model has many thin layers
+  | blunder  // a pick is up to 10 s out
+  | deep     // the source is 20 to 300 km down
+  | outside  // the source is up to ten times as far out as the stations
+
 const s_chances = [0.0, 0.4, 0.7, 0.9]
 const weights: [Weight; 3] = [0.25, 0.5, 1]
 
-// Four in five events have three to five stations, and the rest up to 24. Picks are noisy and often
-// missing, and one event in five has a pick that's up to a second out.
-pub fn event(seed: Int) -> Event {
+// There are 3 to 24 stations. Picks are noisy and often missing, and one event in five has a pick
+// that's up to a second out.
+pub fn event(kind: Kind, seed: Int) -> Event {
   var rng = random.new(seed)
   loop {
-    var made = draw_event(edit rng)
+    var made = draw_event(edit rng, kind)
     if not locator.is_locatable(made.picks) { continue }
 
-    if rng.chance(0.2) {
-      at = rng.below(made.picks.size)
-      made.picks[at].time += Duration.from_ms(rng.between(-1000, 1000))
-    }
+    if rng.chance(0.2) { mispick(edit rng, edit made.picks, 1000) }
+    if kind == :blunder { mispick(edit rng, edit made.picks, 10_000) }
 
     return made
   }
 }
 
-fn draw_event(edit rng: Rng) -> Event {
-  model = draw_model(edit rng)
+fn mispick(edit rng: Rng, edit picks: [Pick], max_ms: Int) {
+  at = rng.below(picks.size)
+  picks[at].time += Duration.from_ms(rng.between(-max_ms, max_ms))
+}
+
+fn draw_event(edit rng: Rng, kind: Kind) -> Event {
+  model = draw_model(edit rng, kind)
   center = Place {
     latitude: between(edit rng, -70.0, 70.0),
     longitude: between(edit rng, -180.0, 180.0),
   }
 
   radius_km = any_scale(edit rng, 1.0, 80.0)
-  out_km = radius_km * any_scale(edit rng, 0.1, 3.0)
+  (nearest, farthest) = if kind == :outside { (2.0, 10.0) } else { (0.1, 3.0) }
+  out_km = radius_km * any_scale(edit rng, nearest, farthest)
   place = any_bearing(edit rng, center, out_km)
-  depth_km = model.top_km + any_scale(edit rng, 0.2, 30.0)
+  (shallowest, deepest) = if kind == :deep { (20.0, 300.0) } else { (0.2, 30.0) }
+  depth_km = model.top_km + any_scale(edit rng, shallowest, deepest)
   noise_seconds = any_scale(edit rng, 0.005, 0.2)
   s_chance = s_chances[rng.below(s_chances.size)]
 
   var sensors = Map<(Code, Code), Sensor>(), picks = List<Pick>()
-  count = if rng.chance(0.8) { rng.between(3, 5) } else { rng.between(6, 24) }
+  is_sparse = rng.chance(if kind == :sparse { 0.8 } else { 0.2 })
+  count = if is_sparse { rng.between(3, 5) } else { rng.between(6, 24) }
+  row_km = if kind == :row { radius_km * any_scale(edit rng, 0.001, 0.1) } else { 0.0 }
   for index in 0..count {
-    km = radius_km * rng.float().sqrt()
+    site = if kind == :row {
+      center.moved(between(edit rng, -radius_km, radius_km), between(edit rng, -row_km, row_km))
+    } else {
+      km = radius_km * rng.float().sqrt()
+      any_bearing(edit rng, center, km)
+    }
+
     sensor = Sensor {
-      place: any_bearing(edit rng, center, km),
+      place: site,
       depth_km: if rng.chance(0.4) { 0.0 } else { between(edit rng, -2.5, 0.3) },
     }
 
@@ -78,15 +100,18 @@ fn draw_event(edit rng: Rng) -> Event {
   }
 }
 
-// It has one to five layers, and sometimes a slow one below a faster.
-fn draw_model(edit rng: Rng) -> velocity.Model {
+// It sometimes has a slow layer below a faster.
+fn draw_model(edit rng: Rng, kind: Kind) -> velocity.Model {
+  (fewest, most, thickest_km, gain) =
+    if kind == :layered { (6, 14, 5.0, 0.5) } else { (1, 5, 15.0, 1.0) }
+
   var text = "top_km,vp,vs\n"
   var top_km = if rng.chance(0.2) { -3.0 } else { 0.0 }, vp = between(edit rng, 3.0, 6.0)
-  for _ in 0..rng.between(1, 5) {
+  for _ in 0..rng.between(fewest, most) {
     vs = vp / between(edit rng, 1.65, 1.85)
     text += "{top_km.to_fixed(2)},{vp.to_fixed(2)},{vs.to_fixed(2)}\n"
-    top_km += any_scale(edit rng, 0.5, 15.0)
-    vp += between(edit rng, -0.4, 1.3)
+    top_km += any_scale(edit rng, 0.5, thickest_km)
+    vp += gain * between(edit rng, -0.4, 1.3)
   }
 
   velocity.read(text) catch e { panic("the model is valid: {e.message}") }
