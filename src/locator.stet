@@ -243,12 +243,14 @@ fn Fit.along_crease(self, trial: Trial) -> Trial? {
 }
 
 // The fewer arrivals there are, the more false minima, and the less a start costs. So a scatter has
-// this many starts divided by the square of the arrivals.
-const scatter_work = 8000
+// this many starts divided by the number of arrivals.
+const scatter_work = 2000
 const min_scatter_starts = 8
-const scatter_gain = 1e-3
 const median_depth_km = 5.0
 const above_interface_km = 0.5
+
+// A gross mispick adds so much misfit that the way to the best source takes off only a tiny share.
+const scatter_gain = 1e-5
 
 // The fractions of these numbers' multiples fill a cube evenly, however many are taken. They're
 // the powers of 1 / x, where x⁴ = x + 1.
@@ -265,7 +267,7 @@ fn spread(share: F64) -> F64 { (share / (1.0 - share)).powi(2) }
 // Descends roughly from starts at all bearings, distances and depths, and settles the best. Half
 // of them are within `radius_km` of `center`.
 fn Fit.scatter(self, center: Place, radius_km: F64) -> Trial {
-  starts = max(scatter_work / @arrivals.size / @arrivals.size, min_scatter_starts)
+  starts = max(scatter_work / @arrivals.size, min_scatter_starts)
   ends = List.filled_by(starts, index => {
     (out, around, down) = (nth_share(index, 0), nth_share(index, 1), nth_share(index, 2))
     (km, bearing) = (radius_km * spread(out), tau * around)
@@ -312,7 +314,7 @@ fn Fit.search(self) -> Trial {
   var best = @scatter(@first_station, radius)
   best = @better(best, @scatter(best.place, radius))
   for below_top in start_depths {
-    best = @better(best, @settle(best.place, @model.top_km + below_top))
+    best = @better(best, @slide(@settle(best.place, @model.top_km + below_top)))
   }
 
   for _ in 0..max_hop_rounds {

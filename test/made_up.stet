@@ -102,8 +102,11 @@ fn draw_event(edit rng: Rng, kind: Kind) -> Event {
 
 // It sometimes has a slow layer below a faster.
 fn draw_model(edit rng: Rng, kind: Kind) -> velocity.Model {
-  (fewest, most, thickest_km, gain) =
-    if kind == :layered { (6, 14, 5.0, 0.5) } else { (1, 5, 15.0, 1.0) }
+  (fewest, most, thickest_km, gain) = if kind == :layered {
+    (6, 14, 5.0, 0.5)
+  } else {
+    (1, 5, 15.0, 1.0)
+  }
 
   var text = "top_km,vp,vs\n"
   var top_km = if rng.chance(0.2) { -3.0 } else { 0.0 }, vp = between(edit rng, 3.0, 6.0)
