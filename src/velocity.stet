@@ -79,6 +79,9 @@ fn Profile.first_arrival<T: Elementary>(self, distance: T, source: T, sensor: T)
   var earliest = distance * direct + @delay(direct, upper, lower)
 
   for layer in @layers {
+    // Even with no legs, a wave along this layer would be too late.
+    if distance.real() * layer.slowness > earliest.real() { continue }
+
     if layer.top >= lower.real() {
       edge = T(layer.top)
       legs = [(upper, edge), (lower, edge)]
@@ -115,19 +118,20 @@ fn Profile.delay<T: Elementary>(self, horizontal: F64, upper: T, lower: T) -> T 
 // The time of a wave that runs along a layer of this slowness, and gets there and back by two legs.
 // There's none if a leg crosses a layer that's as fast, or if the legs alone overshoot the sensor.
 fn Profile.head_wave<T: Elementary>(self, slowness: F64, distance: T, legs: [(T, T); 2]) -> T? {
-  var time = distance * slowness, reach = 0.0
+  var reach = 0.0
   for (upper, lower) in legs {
     for layer in @layers {
       thickness = layer.overlap(upper.real(), lower.real())
       if thickness <= 0.0 { continue }
       if layer.slowness <= slowness { return none }
       reach += thickness * slowness / layer.vertical_slowness(slowness)
+      if reach > distance.real() { return none }
     }
-
-    time += @delay(slowness, upper, lower)
   }
 
-  if reach <= distance.real() { time } else { none }
+  var time = distance * slowness
+  for (upper, lower) in legs { time += @delay(slowness, upper, lower) }
+  time
 }
 
 // The horizontal slowness of the ray that covers `distance` on its way between two depths.
