@@ -69,6 +69,13 @@ test "so is one that only rounds to a limit" {
   expect origin_cells("new", origin, network().model).last() == last_cell
 }
 
+test "an origin that a mistyped hour throws far from the network is marked" {
+  var mistyped = event()
+  mistyped[11].time += 1h
+  lines = report_for(event(), mistyped).lines()
+  expect not lines[1].contains("station") and lines[2].ends_with(" km from the nearest station")
+}
+
 test "a coordinate that rounds to 0 has no sign" {
   place = earth.Place { latitude: -0.00001, longitude: -0.00001 }
   origin = Origin { time: origin_time(), place, depth_km: -0.001, rms_seconds: 0.0 }
