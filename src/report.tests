@@ -76,6 +76,29 @@ test "an origin that a mistyped hour throws far from the network is marked" {
   expect not lines[1].contains("station") and lines[2].ends_with(" km from the nearest station")
 }
 
+type OffsetKm = Int where -300 <= it <= 300
+
+test "an origin is marked just when no station with a weight is within 150 km" (
+  north: OffsetKm,
+  east: OffsetKm,
+) {
+  place = epicenter.moved(F64(north), F64(east))
+  var picks = exact_picks(place, 10.0)
+  for edit one in picks {
+    if one.id.station == "FEE" { one.weight = 0 }
+  }
+
+  sample = network()
+  frame = sample.locate(picks).place.frame()
+  is_far = picks.filter(one => one.weight > 0).all(one => {
+    frame.distance(0.0, 0.0, sample.stations.sensor(one.id).place.point()) > 150.0
+  })
+
+  for line in report_for(picks, picks).lines()[1..=2] {
+    expect line.ends_with(" km from the nearest station") == is_far
+  }
+}
+
 test "a coordinate that rounds to 0 has no sign" {
   place = earth.Place { latitude: -0.00001, longitude: -0.00001 }
   origin = Origin { time: origin_time(), place, depth_km: -0.001, rms_seconds: 0.0 }
