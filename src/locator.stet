@@ -15,6 +15,7 @@ pub data Origin {
   place: Place,
   depth_km: F64,
   rms_seconds: F64,  // weighted
+  nearest_km: F64,   // from the epicenter to the nearest station that has a weight
 }
 
 // A residual is rounded once, to the millisecond, so that sums of printed residuals are exact.
@@ -53,12 +54,15 @@ pub fn Network.locate(self, picks: [Pick]) -> Origin {
 
   best = fit.search()
   offset = Duration.from_float_seconds(best.seconds) else panic("times and speeds have ranges")
+  frame = best.place.frame()
+  distances = fit.arrivals.map(arrival => frame.distance(0.0, 0.0, arrival.point))
 
   Origin {
     time: first.time + offset,
     place: best.place,
     depth_km: best.depth_km,
     rms_seconds: best.misfit.sqrt(),
+    nearest_km: distances.min() else panic("there are arrivals"),
   }
 }
 

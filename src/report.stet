@@ -39,6 +39,11 @@ fn origin_cells(label: Str, origin: Origin, model: velocity.Model) -> List<Text>
   // Such a depth is where the search had to stop, and not one that the picks chose.
   if origin.depth_km - model.top_km < held_km { cells.push("depth held at the model's top") }
   if velocity.max_depth_km - origin.depth_km < held_km { cells.push("depth held at its limit") }
+
+  if origin.nearest_km > velocity.local_km {
+    cells.push("doubtful: {origin.nearest_km.to_fixed(0)} km from the nearest station")
+  }
+
   cells
 }
 

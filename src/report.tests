@@ -12,6 +12,7 @@ test "the layout, with each kind of edit" {
     place: epicenter,
     depth_km: 7.5,
     rms_seconds: 0.02,
+    nearest_km: 11.0,
   }
 
   moved = pick("ALD", "HHN", :s, 4100, weight: 0.5)
@@ -65,7 +66,14 @@ test "so is one that only rounds to a limit" {
     (0.01, "0.000"),
   )
 
-  origin = Origin { time: origin_time(), place: epicenter, depth_km, rms_seconds: 0.0 }
+  origin = Origin {
+    time: origin_time(),
+    place: epicenter,
+    depth_km,
+    rms_seconds: 0.0,
+    nearest_km: 11.0,
+  }
+
   expect origin_cells("new", origin, network().model).last() == last_cell
 }
 
@@ -101,7 +109,14 @@ test "an origin is marked just when no station with a weight is within 150 km" (
 
 test "a coordinate that rounds to 0 has no sign" {
   place = earth.Place { latitude: -0.00001, longitude: -0.00001 }
-  origin = Origin { time: origin_time(), place, depth_km: -0.001, rms_seconds: 0.0 }
+  origin = Origin {
+    time: origin_time(),
+    place,
+    depth_km: -0.001,
+    rms_seconds: 0.0,
+    nearest_km: 11.0,
+  }
+
   expect origin_cells("new", origin, network().model)[2..5] == ["0.0000", "0.0000", "0.00"]
 }
 

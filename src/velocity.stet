@@ -7,6 +7,9 @@ import ./tables { BadTable }
 // No earthquake has been found deeper than this.
 pub const max_depth_km = 800.0
 
+// Past about this distance, the Earth's curve makes flat layers a poor guide.
+pub const local_km = 150.0
+
 type Top = F64 where -15.0 <= it <= max_depth_km, "has to be from -15 to 800"
 
 // The range holds every soil and rock, and catches speeds that were given in m/s.
