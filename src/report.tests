@@ -97,14 +97,14 @@ test "an origin is marked just when no station with a weight is within 150 km" (
   }
 
   sample = network()
-  frame = sample.locate(picks).place.frame()
+  origin = sample.locate(picks)
+  frame = origin.place.frame()
   is_far = picks.filter(one => one.weight > 0).all(one => {
     frame.distance(0.0, 0.0, sample.stations.sensor(one.id).place.point()) > 150.0
   })
 
-  for line in report_for(picks, picks).lines()[1..=2] {
-    expect line.ends_with(" km from the nearest station") == is_far
-  }
+  cells = origin_cells("new", origin, sample.model)
+  expect cells.any(cell => cell.ends_with(" km from the nearest station")) == is_far
 }
 
 test "a coordinate that rounds to 0 has no sign" {
