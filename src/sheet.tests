@@ -154,6 +154,11 @@ test "so does one after the comment about too few picks" {
   expect again.count("mine") == 1 and again.count(marker) == 1
 }
 
+test "lines that were joined lose each of our comments, and nothing else" {
+  joined = "one  {refusal("first")} two  {refusal("second")} three"
+  expect without_refusal(joined) == some("one  # two  # three")
+}
+
 test "an S in a leap second isn't accepted before the next day's P" {
   leap = "ALD HHN S 2016-12-31T23:59:60.9Z 1\nALD HHZ P 2017-01-01T00:00:00.1Z 1"
   expect verdict(base + leap) is :refused(_)
