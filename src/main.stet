@@ -153,6 +153,7 @@ fn run(options: Options) {
   event = read_event(options.event)
   network = read_network(options)
   refuse_input_as_out(options)
+  prove if options.out is some(out) { is_no_input(out.path(), options) }
 
   edited = editing.edit_picks(event, network.stations) catch e { fail stop_for(e) }
   comparison = changes.compare(network, event, edited)
