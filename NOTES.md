@@ -1,25 +1,24 @@
 # Notes
 
 ## Open questions about the spec
-- **Where does the old origin come from?** The spec wants an unchanged sheet to give the same origin, and an origin from another locator wouldn't. So an event is just its picks, and the old origin is located from them in the same way as the new one. Every printed change then comes from the edit.
-- **Are the corrected picks saved?** The spec only prints. So the event's file is never changed, and the picks are saved only if `--out` names another file.
-- **Is an S at exactly the time of its P refused?** The spec says "before", so it's accepted.
-- **Should the origin be kept near the network?** The spec sets no limit, so it's the best fit anywhere on Earth. For about 1 in 120 made-up events that's over 1,000 km from the true source, even with many picks, and a nearby source may fit only a few ms worse. The report marks such an origin as doubtful, but doesn't show the nearby one. Searching only within 150 km of the stations would, and would change rule 5.
-- **Is a search that very rarely misses good enough for rule 5?** It starts from many places but can't guarantee the best fit, and README.md says how often it has missed. A guarantee would take a different kind of search, and probably a much slower one.
-- **Do events that span a leap second matter?** Times are counted without leap seconds. So a pick at `23:59:60` is refused, and picks on either side of one are taken to be a second closer than they were. Getting those right would take a table of leap seconds.
+- **Should Ctrl-C end a review?** Between two rounds, the edits are only in memory, and rule 9 says that they're never lost. So with `--review` the tool itself ignores Ctrl-C. It still reaches the editor, and one that it ends counts as having failed. Being killed while it relocates does lose the edits.
+- **Is commenting out every pick the same as deleting them?** It is without `--review`, so it cancels a review too, with no draft.
 
 ## Rules that must always hold
 1. Nothing is relocated from a sheet where a station's S comes before its P, or that names a channel that isn't in the station list.
 2. A refused sheet comes back with my edits in it, and with a comment on each offending line and no other.
 3. Each printed change is that pick's new residual minus its old one, to the last digit.
 4. If I change nothing, the origin stays the same and no residual changes.
-5. The origin that I'm shown is the one that fits my picks best.
+5. The origin that I'm shown is the one that fits my picks best, anywhere on Earth. A search that very rarely misses is good enough.
 6. My input files are never changed.
+7. A sheet's notes describe exactly the picks that it opened with, and the origin that I finish on is the last one I was shown.
+8. However many rounds I take, the report and `--out` are what one edit straight to my final sheet gives.
+9. I never lose an earlier round's edits, unless I delete every pick.
 
 ## Other rules
-- An S is compared with every P at its station, on any channel and even at weight 0. The comment goes on the S line.
+- An S is compared with every P at its station, on any channel and even at weight 0. The comment goes on the S line. An S at exactly the time of its P is accepted.
 - A pick is known by its station, channel and phase, so changing one of those shows as a drop and an addition. An added pick has no old residual, a dropped one has no new residual, and neither has a change.
-- The sheet first opens with no comments, even if the event already breaks a rule. The old origin uses the event's picks as they are, less any on unlisted channels. If that leaves too few, there's no old origin and there are no old residuals.
+- The sheet first opens with no refusals, even if the event already breaks a rule. The old origin uses the event's picks as they are, less any on unlisted channels. If that leaves too few, there's no old origin and there are no old residuals.
 - An event's file with a malformed or repeated line is a bad input, and the editor doesn't open.
 - A refusal's comment runs from `# REFUSED:` to the next `#`, or to the line's end if that was deleted. It's rewritten each time, so a change inside it counts as no change. What's typed after it is kept, as a comment.
 - Comments in the event's file aren't copied to the sheet, and those in the sheet aren't copied to `--out`.
@@ -28,5 +27,17 @@
 - The fit minimizes the sum of weight × residual². One phase on two channels of a station is two picks in the fit, but one arrival toward the four that are needed.
 - If two sources fit equally well, as often happens with just four arrivals, the origin is the one nearer to the first station to record the event. The report doesn't mention the other.
 - The depth stays between the model's top and 800 km, and the report marks one that's held at either. The first layer reaches up to any station above it.
+- Times are counted without leap seconds. So a pick at `23:59:60` is refused, and picks on either side of one are taken to be a second closer than they were.
 - Codes are case-sensitive ASCII with no space or `#`. Times are kept to the microsecond and begin at the year 1. Weights have at most three decimals, and residuals are rounded to the millisecond.
 - To catch wrong units, speeds have to be from 0.01 to 20 km/s with vs below vp, layer tops from -15 to 800 km, and elevations from -15,000 to 9,000 m.
+
+With `--review` or `--show`:
+- A note runs from `# FIT:` to the next `#`, and is cleared as a refusal's comment is. Without `--review`, such text is a comment like any other, and stays.
+- The origin's notes come first, a pick's ends its line after two spaces, and those for missing picks come last. A pick on an unlisted channel has none. With no old origin, the only note is `too few picks to locate`.
+- A distance is the straight line between two points at sea level, as in the locator. An azimuth is rounded to a degree from 0 to 359. A pick's are those of its own channel.
+- The gap is rounded last, so it can be 360. It and `nearest` count only picks with a weight.
+- `worst` marks the largest weight × printed residual², the first in the sheet on a tie, and none if that's 0.
+- A listed station within 150 km gets a note for each phase that has no line there, on any channel and at any weight. Its first row gives its place and elevation. The order is nearest first, then by code, then P before S. The limit and the order use distances before they're rounded.
+- `moved` includes depth, and compares with the last origin that was shown, even if refusals came between.
+- A review ends when a sheet that showed an origin is accepted with the same picks, in any order and with any comments. A mended sheet always reopens, even with the picks that were last shown.
+- A review's sheet that's saved with CR alone between its lines reads as one comment. That ends the review with a draft, and doesn't count as deleting every pick.
