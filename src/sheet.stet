@@ -191,41 +191,61 @@ fn lines_without_refusals(text: Str) -> List<Text> {
   text.trim_prefix("\u{feff}").lines().filter_map(line => without_refusal(line))
 }
 
-// It's none if our comment was all that the line had.
-fn without_refusal(line: Str) -> Text? {
-  claim if not line.contains(marker) { result == some(line) }
-  claim if line.contains(marker) and not cut_refusal(line).contains(marker) {
-    if cut_refusal(line).is_blank() { result is none } else { result == some(cut_refusal(line)) }
-  }
+spec fn is_white(text: [u8]) -> Bool {
+  every code in utf8_chars(text) { is_blank_char(code) }
+}
 
-  claim if result is some(kept) { not kept.contains(marker) }
+// The line, less the comment that begins at `start`. What was typed after the next # stays, as a
+// comment. If that's nothing, the two spaces that we put before ours go too.
+spec fn without_comment_at(line: [u8], start: Int) -> [u8] {
+  require 0 <= start < line.size
+  claim result.size < line.size
+
+  before = line[..start]
+  if line[start + 1..].cut('#').1 is some(typed) and not is_white(typed) {
+    before + "#" + typed
+  } else {
+    before.strip_suffix("  ") else before
+  }
+}
+
+// What's left of a line once each of our comments is taken out, from left to right.
+spec fn cleared(line: [u8]) -> [u8] {
+  decreases line.size
+
+  // However many there are, the pick before the first # is never touched.
+  spec typed = line.cut('#').0
+  claim result.cut('#').0 == typed or result + "  " == typed
+
+  start = line.find_bytes(marker) else return line
+  cleared(without_comment_at(line, start))
+}
+
+// It's none if our comments were all that the line had.
+fn without_refusal(line: Str) -> Text? {
+  claim (result is none) == (line.contains(marker) and is_white(cleared(line)))
+  claim if result is some(kept) { kept.bytes == cleared(line) and not kept.contains(marker) }
   claim if result is some(kept) and not line.has('\n') { not kept.has('\n') }
 
   if not line.contains(marker) { return Text(line) }
 
   // Lines that were joined can have several.
-  var kept = cut_refusal(line)
-  while kept.contains(marker) { kept = cut_refusal(kept) }
+  var kept = Text(line)
+  while kept.bytes.find_bytes(marker) is some(start) {
+    invariant cleared(kept) == cleared(line)
+
+    kept = cut_comment(kept, start)
+  }
+
   if kept.is_blank() { none } else { kept }
 }
 
-// Takes out the line's first comment of ours. Anything that was typed after it stays a comment.
-fn cut_refusal(line: Str) -> Text {
-  require line.contains(marker)
-
-  // What comes before the comment is kept, but for the two spaces that we put there. So is what
-  // comes after the next #, unless it's blank.
-  spec start = line.cut_text(marker).0.size
-  claim result.starts_with(line[..start].trim_suffix("  "))
-  claim if line[start + marker.size..].cut('#').1 is some(typed) and not typed.is_blank() {
-    result.ends_with("#{typed}") and result.size == start + 1 + typed.size
-  } else {
-    result.size <= start
-  }
-
+fn cut_comment(line: Str, start: Size) -> Text {
+  require line.get(start) == '#'
+  claim result.bytes == without_comment_at(line, start)
   claim if not line.has('\n') { not result.has('\n') }
 
-  (before, some(rest)) = line.cut_text(marker) else panic("it has the marker")
+  (before, rest) = (line[..start], line[start + 1..])
   if rest.cut('#') is (_, some(typed)) and not typed.is_blank() { return "{before}#{typed}" }
   before.trim_suffix("  ")
 }
