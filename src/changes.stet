@@ -80,11 +80,11 @@ pub fn compare(network: Network, event: [Pick], edited: [Pick]) -> Comparison {
     }
   }
 
-  // The event may have the very mistakes that the analyst came to mend, such as an unlisted
-  // channel.
-  placed = event.filter(pick => network.stations.lists(pick.id))
-  prove if edited == event { placed == edited }
-  old_origin = if locator.is_locatable(placed) { network.locate(placed) } else { none }
+  prove if edited == event {
+    event.filter(pick => network.stations.lists(pick.id)) == edited
+  }
+
+  old_origin = origin_of(network, event)
   new_origin = network.locate(edited)
 
   kept_or_added = edited.map(pick => {
@@ -114,6 +114,17 @@ pub fn compare(network: Network, event: [Pick], edited: [Pick]) -> Comparison {
   }
 
   Comparison { old_origin, new_origin, rows: kept_or_added + dropped }
+}
+
+// Locates the picks on listed channels, unless they're too few. An event may have the very mistakes
+// that the analyst came to mend, such as an unlisted channel.
+pub fn origin_of(network: Network, picks: [Pick]) -> Origin? {
+  spec listed = picks.filter(pick => sheet.is_listed(pick, network.stations))
+  claim (result is not none) == locator.is_locatable(listed)
+  claim if result is some(origin) { identical(origin, network.locate(listed)) }
+
+  placed = picks.filter(pick => network.stations.lists(pick.id))
+  if locator.is_locatable(placed) { network.locate(placed) } else { none }
 }
 
 fn old_residual(network: Network, origin: Origin?, pick: Pick) -> Seconds? {

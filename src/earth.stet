@@ -54,3 +54,13 @@ pub fn Frame.distance<T: Float>(self, north_km: T, east_km: T, target: Point) ->
   // The square root has no derivative at 0, which is where a search starts.
   if squared.real() == 0.0 { T(0.0) } else { squared.sqrt() }
 }
+
+pub fn Place.km_to(self, other: Place) -> F64 { @frame().distance(0.0, 0.0, other.point()) }
+
+// In degrees clockwise from north, from 0 to 360.
+pub fn Place.azimuth_to(self, other: Place) -> F64 {
+  frame = @frame()
+  gap = other.point() - frame.point
+  degrees = gap.dot(frame.east).atan2(gap.dot(frame.north)).to_degrees()
+  if degrees < 0.0 { degrees + 360.0 } else { degrees }
+}

@@ -1,4 +1,4 @@
-// picksheet EVENT --stations FILE --model FILE [--out FILE]
+// picksheet EVENT --stations FILE --model FILE [--out FILE] [--show]
 import cli
 import io
 import system
@@ -6,8 +6,10 @@ import user
 import ./changes
 import ./editing { Draft, GaveUp }
 import ./locator { Network }
+import ./notes
 import ./picks { Pick }
 import ./report
+import ./sheet
 import ./stations
 import ./velocity
 
@@ -17,7 +19,8 @@ data Options {
   stations: cli.File,  // a CSV file of station, channel, latitude, longitude and elevation_m
   model: cli.File,     // a CSV file of top_km, vp and vs, with a row for each layer
   out: cli.File?,      // save the corrected picks here
-}
+  show: Bool,          // print the sheet with the fit in it, and open no editor
+} where not show or out is none, "--show can't be used with --out"
 
 Options is cli.Cli {
   event as "EVENT",
@@ -26,8 +29,8 @@ Options is cli.Cli {
   out as "-o --out FILE"
 }
 
-// `compare` has to be given a sound sheet, and nothing else may relocate.
-claim never uses locator.Network.locate except [changes.compare]
+// `compare` has to be given a sound sheet, and nothing else may relocate but a sheet's notes.
+claim never uses locator.Network.locate except [changes.compare, notes.add]
 
 // Only `run` saves to a file that the analyst named. The others are new files in the temp folder.
 claim never uses files except [files.read, io.save, io.save_private, user.any_editor]
@@ -177,9 +180,18 @@ fn run(options: Options) {
   }
 }
 
+// Prints the event's sheet with its notes.
+fn show(options: Options) {
+  event = read_event(options.event)
+  noted = notes.add(sheet.write(event), read_network(options))
+  io.write_stdout(noted.text) catch e {
+    fail Stop { exit: :not_written, message: "the sheet wasn't printed: {e.unquoted()}" }
+  }
+}
+
 fn main() -> u8 {
   options = cli.read<Options>("picksheet") catch e { return cli.report(e) }
-  run(options) catch stop {
+  (if options.show { show(options) } else { run(options) }) catch stop {
     return io.report(stop.exit.code, "picksheet: {system.unquoted_line(stop.message)}")
   }
 

@@ -205,3 +205,20 @@ test "if the report can't be printed, the edits are kept" with scenarios {
       == picks.read_event(event_text.replace("04.800", "04.900"))
   })
 }
+
+test "--show prints the sheet with its notes, and needs no editor" with scenarios {
+  with_editor([], () => {
+    outcome = run_command("{each("", "EDITOR= ")}{command} --show")
+    expect outcome.exit_code == 0 and outcome.stderr == "" and read_file("shown-1") is none
+    expect outcome.stdout.starts_with("# FIT: origin ")
+    expect picks.read_event(outcome.stdout) == picks.read_event(event_text)
+  })
+}
+
+test "--show with an option for editing is a bad input" with scenarios {
+  with_editor([], () => {
+    outcome = run_command("{command} --show --out fixed.picks")
+    expect outcome.exit_code == 2 and outcome.stdout == "" and outcome.stderr.contains("--out")
+    expect read_file("fixed.picks") is none and read_file("shown-1") is none
+  })
+}

@@ -26,25 +26,40 @@ fn origins(comparison: Comparison, model: velocity.Model) -> Text {
 }
 
 fn origin_cells(label: Str, origin: Origin, model: velocity.Model) -> List<Text> {
+  shown = figures(origin)
+  cells: List<Text> = [label, shown.time, shown.latitude, shown.longitude, shown.depth, shown.rms]
+  cells + marks(origin, model)
+}
+
+// An origin's numbers as they're printed, both here and in a sheet's notes.
+pub data Figures { time: Text, latitude: Text, longitude: Text, depth: Text, rms: Text }
+
+pub fn figures(origin: Origin) -> Figures {
   // Rounding first keeps a tiny negative number from printing as -0.00.
-  var cells: List<Text> = [
-    label,
-    time.format_ms((origin.time + 500us).round_down(1ms)),
-    origin.place.latitude.round_to(4).to_fixed(4),
-    origin.place.longitude.round_to(4).to_fixed(4),
-    origin.depth_km.round_to(2).to_fixed(2),
-    origin.rms_seconds.to_fixed(3),
-  ]
+  Figures {
+    time: rounded_time(origin.time),
+    latitude: origin.place.latitude.round_to(4).to_fixed(4),
+    longitude: origin.place.longitude.round_to(4).to_fixed(4),
+    depth: origin.depth_km.round_to(2).to_fixed(2),
+    rms: origin.rms_seconds.to_fixed(3),
+  }
+}
+
+pub fn rounded_time(moment: Moment) -> Text { time.format_ms((moment + 500us).round_down(1ms)) }
+
+// The warnings that go with an origin.
+pub fn marks(origin: Origin, model: velocity.Model) -> List<Text> {
+  var found = List<Text>()
 
   // Such a depth is where the search had to stop, and not one that the picks chose.
-  if origin.depth_km - model.top_km < held_km { cells.push("depth held at the model's top") }
-  if velocity.max_depth_km - origin.depth_km < held_km { cells.push("depth held at its limit") }
+  if origin.depth_km - model.top_km < held_km { found.push("depth held at the model's top") }
+  if velocity.max_depth_km - origin.depth_km < held_km { found.push("depth held at its limit") }
 
   if origin.nearest_km > velocity.local_km {
-    cells.push("doubtful: {origin.nearest_km.to_fixed(0)} km from the nearest station")
+    found.push("doubtful: {origin.nearest_km.to_fixed(0)} km from the nearest station")
   }
 
-  cells
+  found
 }
 
 fn residuals(rows: [Row]) -> Text {
@@ -68,7 +83,7 @@ fn residuals(rows: [Row]) -> Text {
   ])
 }
 
-fn signed(value: Seconds?) -> Text {
+pub fn signed(value: Seconds?) -> Text {
   seconds = value else return "-"
   if seconds > 0 { "+{seconds}" } else { "{seconds}" }
 }

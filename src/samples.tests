@@ -22,6 +22,11 @@ pub const stations_csv = """
   """
 
 pub const model_csv = "top_km,vp,vs\n0,4.8,2.8\n3,5.9,3.4\n16,6.5,3.75\n32,8.0,4.6\n"
+
+// The files in example/, whose model is the one above.
+pub const example_event: Str = embed "../example/event.picks"
+pub const example_stations: Str = embed "../example/stations.csv"
+
 pub const station_codes: List<Code> = ["ALD", "BRK", "COL", "DRU", "EGG", "FEE"]
 
 pub fn network() -> Network {

@@ -16,7 +16,11 @@ const instructions = """
 // analyst typed after it.
 const marker = "# REFUSED:"
 
+pub const note_marker = "# FIT:"
+
 fn refusal(reason: Str) -> Text { "{marker} {reason} #" }
+
+pub fn note(remark: Str) -> Text { "{note_marker} {remark} #" }
 
 pub type Verdict =
   | accepted(List<Pick>)
@@ -113,7 +117,7 @@ pub fn judge(text: Str, stations: Stations) -> Verdict {
   :accepted(edited)
 }
 
-fn picks_in(lines: [Line]) -> List<Pick> {
+pub fn picks_in(lines: [Line]) -> List<Pick> {
   claim result.map(pick => Line.pick(pick)) == lines.filter(line => line is :pick(_))
 
   lines.filter_map(line => if line is :pick(pick) { pick } else { none })
@@ -184,7 +188,7 @@ fn with_comments(texts: [Text], problems: [Problem?], stations: Stations) -> Lis
 }
 
 // The sheet's lines, less the comments from an earlier refusal.
-fn lines_without_refusals(text: Str) -> List<Text> {
+pub fn lines_without_refusals(text: Str) -> List<Text> {
   claim result == text.trim_prefix("\u{feff}").lines().filter_map(line => without_refusal(line))
   claim every line in result { not line.has('\n') }
 
@@ -250,7 +254,7 @@ fn cut_comment(line: Str, start: Size) -> Text {
   before.trim_suffix("  ")
 }
 
-fn join_lines(lines: [Text]) -> Text {
+pub fn join_lines(lines: [Text]) -> Text {
   claim if lines.size > 0 and every line in lines { not line.has('\n') } {
     result.bytes.parts('\n') == lines.map(line => line.bytes) + [""]
   }

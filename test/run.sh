@@ -61,6 +61,9 @@ expect_text err "the picks weren't saved: gone/mended: no such file or folder, a
 expect_text err "Your edits are in $(ls "$TMPDIR"/*)"
 expect_text drafts/edits-*.picks 05.591Z
 
+expect_exit 3 sh -c '"$PROGRAM" event.picks -s stations.csv -m model.csv --show > /dev/full'
+expect_text err "the sheet wasn't printed"
+
 edit_with 1 no-such-editor
 expect_text err 'the editor exited with code 127'
 

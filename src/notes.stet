@@ -1,0 +1,101 @@
+// The notes that show, in the sheet itself, how well its picks fit their origin.
+import ./changes
+import ./locator { Network, Origin, Seconds }
+import ./picks { Line, Pick }
+import ./report
+import ./sheet { note }
+
+// A sheet with notes, and what they describe. There's no origin if the picks are too few.
+pub data Noted { text: Text, picks: List<Pick>, origin: Origin? }
+
+// Locates the sheet's picks, and adds the notes for that origin.
+pub fn add(text: Str, network: Network) -> Noted {
+  texts = sheet.lines_without_refusals(text)
+  lines = texts.map(line => picks.read_line(line))
+  picked = sheet.picks_in(lines)
+  origin = changes.origin_of(network, picked)
+  noted: List<Text> = match origin {
+    some(found) =>
+      origin_notes(network, found, picked) + with_pick_notes(texts, readings(network, found, lines))
+    none => [note("too few picks to locate")] + texts
+  }
+
+  Noted { text: sheet.join_lines(noted), picks: picked, origin }
+}
+
+fn origin_notes(network: Network, origin: Origin, picked: [Pick]) -> List<Text> {
+  used = picked.filter(pick => pick.weight > 0 and network.stations.lists(pick.id))
+  gap = widest_gap(
+    used.map(pick => origin.place.azimuth_to(network.stations.sensor(pick.id).place))
+  )
+  shown = report.figures(origin)
+  summary: List<Text> = [
+    "origin {shown.time} {shown.latitude} {shown.longitude}",
+    "depth {shown.depth} km",
+    "rms {shown.rms} s",
+    "gap {gap.to_fixed(0)}",
+    "nearest {origin.nearest_km.to_fixed(1)} km",
+  ]
+
+  [
+    note((summary + report.marks(origin, network.model)).join(", ")),
+    note("close with no change to finish"),
+  ]
+}
+
+// The widest angle that has none of these azimuths in it.
+fn widest_gap(azimuths: [F64]) -> F64 {
+  around = azimuths.sorted_by(azimuth => azimuth)
+  var widest = around[0] + 360.0 - around[around.size - 1]
+  for at in 1..around.size { widest = max(widest, around[at] - around[at - 1]) }
+  widest
+}
+
+// How one pick fits an origin, and where its sensor is from the epicenter.
+data Reading { weight: picks.Weight, residual: Seconds, km: F64, azimuth: F64 }
+
+// There's one for each line that's a pick on a listed channel.
+fn readings(network: Network, origin: Origin, lines: [Line]) -> List<Reading?> {
+  lines.map(line => reading_of(network, origin, line))
+}
+
+fn reading_of(network: Network, origin: Origin, line: Line) -> Reading? {
+  :pick(pick) = line else return none
+  if not network.stations.lists(pick.id) { return none }
+
+  place = network.stations.sensor(pick.id).place
+  Reading {
+    weight: pick.weight,
+    residual: network.residual(origin, pick),
+    km: origin.place.km_to(place),
+    azimuth: origin.place.azimuth_to(place),
+  }
+}
+
+// Weight × residual², exactly. After a mistyped year, that doesn't fit in an Int.
+fn misfit(reading: Reading?) -> i128 {
+  found = reading else return 0
+  i128(found.weight.units) * found.residual.units * found.residual.units
+}
+
+fn find_worst(found: [Reading?]) -> Int? {
+  at = try found.find_max_by(reading => misfit(reading))
+  if misfit(found[at]) > 0 { at } else { none }
+}
+
+fn with_pick_notes(texts: [Text], found: [Reading?]) -> List<Text> {
+  require texts.size == found.size
+
+  worst = find_worst(found)
+  List.filled_by(texts.size, at => match found[at] {
+    some(reading) => "{texts[at]}  {reading.note(worst == at)}"
+    none => texts[at]
+  })
+}
+
+fn Reading.note(self, is_worst: Bool) -> Text {
+  // An azimuth that rounds up to 360 is north.
+  degrees = (@azimuth.round().to_int() else panic("places are finite")) % 360
+  mark = if is_worst { ", worst" } else { "" }
+  note("{report.signed(@residual)} s, {@km.to_fixed(1)} km, az {degrees}{mark}")
+}
