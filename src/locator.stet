@@ -5,7 +5,7 @@ import vectors { Vec3, vec3 }
 import extra/dual { Dual, Elementary }
 import ./earth { Place }
 import ./picks { Phase, Pick }
-import ./stations { Stations }
+import ./stations { Sensor, Stations }
 import ./velocity { max_depth_km }
 
 pub data Network { stations: Stations, model: velocity.Model }
@@ -37,6 +37,13 @@ pub fn Network.residual(self, origin: Origin, pick: Pick) -> Seconds {
   arrival = @arrival(pick, origin.time)
   seconds = arrival.delay(@model, origin.place.frame(), [0.0, 0.0, origin.depth_km])
   Seconds.from_float(seconds, :half_even) else panic("times and speeds have ranges")
+}
+
+// The time that the origin predicts for a phase at a sensor.
+pub fn Network.expected(self, origin: Origin, phase: Phase, sensor: Sensor) -> Moment {
+  km = origin.place.km_to(sensor.place)
+  seconds = @model.travel_time(phase, km, origin.depth_km, sensor.depth_km)
+  origin.time + (Duration.from_float_seconds(seconds) else panic("times and speeds have ranges"))
 }
 
 // The answer depends only on which picks there are, and not on their order or on any earlier

@@ -1,9 +1,10 @@
 // The notes that show, in the sheet itself, how well its picks fit their origin.
 import ./changes
 import ./locator { Network, Origin, Seconds }
-import ./picks { Line, Pick }
+import ./picks { Code, Line, Phase, Pick }
 import ./report
 import ./sheet { note }
+import ./velocity { local_km }
 
 // A sheet with notes, and what they describe. There's no origin if the picks are too few.
 pub data Noted { text: Text, picks: List<Pick>, origin: Origin? }
@@ -15,8 +16,9 @@ pub fn add(text: Str, network: Network) -> Noted {
   picked = sheet.picks_in(lines)
   origin = changes.origin_of(network, picked)
   noted: List<Text> = match origin {
-    some(found) =>
-      origin_notes(network, found, picked) + with_pick_notes(texts, readings(network, found, lines))
+    some(found) => origin_notes(network, found, picked)
+      + with_pick_notes(texts, readings(network, found, lines))
+      + missing_picks(network, found, picked).map(missing => missing.note())
     none => [note("too few picks to locate")] + texts
   }
 
@@ -98,4 +100,28 @@ fn Reading.note(self, is_worst: Bool) -> Text {
   degrees = (@azimuth.round().to_int() else panic("places are finite")) % 360
   mark = if is_worst { ", worst" } else { "" }
   note("{report.signed(@residual)} s, {@km.to_fixed(1)} km, az {degrees}{mark}")
+}
+
+// A phase that a nearby station has no line for.
+data Missing { station: Code, phase: Phase, km: F64, expected: Moment }
+
+fn missing_picks(network: Network, origin: Origin, picked: [Pick]) -> List<Missing> {
+  present = Set.of(picked.map(pick => (pick.id.station, pick.id.phase)))
+  var missing = List<Missing>()
+  for station, sensor in network.stations.first_sensors() {
+    km = origin.place.km_to(sensor.place)
+    for phase in Phase.all {
+      if km <= local_km and not present.has((station, phase)) {
+        expected = network.expected(origin, phase, sensor)
+        missing.push(Missing { station, phase, km, expected })
+      }
+    }
+  }
+
+  missing.sorted_by(one => (one.km, one.station[..], one.phase.letter))
+}
+
+fn Missing.note(self) -> Text {
+  time = report.rounded_time(@expected)
+  note("no {@phase.letter} at {@station}, {@km.to_fixed(1)} km, expected {time}")
 }

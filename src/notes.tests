@@ -7,6 +7,52 @@ fn first_sheet(event_text: Str, more_rows: Str = "") -> Text {
   add(sheet.write(picks.read_event(event_text)), Network { ..network(), stations: listed }).text
 }
 
+expect first_sheet(samples.example_event) == samples.example_sheet
+
+test "a pick on an unlisted channel has no note, and isn't missing" {
+  picked = """
+    ALD HHZ P 2027-01-07T08:15:02.575Z 1.000
+    ALD HHN S 2027-01-07T08:15:04.434Z 0.500
+    BRK HHZ P 2027-01-07T08:15:03.328Z 1.000
+    COL HHZ P 2027-01-07T08:15:03.786Z 1.000
+    COL HHN S 2027-01-07T08:15:06.557Z 0.500
+    DRU HHZ P 2027-01-07T08:15:04.601Z 1.000
+    DRU HHN S 2027-01-07T08:15:08.046Z 0.500
+    EGG BHZ P 2027-01-07T08:15:08.303Z 1.000
+    EGG HHN S 2027-01-07T08:15:14.493Z 0.250
+    FEE HHZ P 2027-01-07T08:15:07.583Z 1.000
+    FEE HHN S 2027-01-07T08:15:13.089Z 0.500
+
+    """
+
+  more_rows = "ZUG,HHZ,46.40,7.20,700\nGAP,HHZ,46.40,7.20,700\nFAR,HHZ,48.00,7.40,300\n"
+  expect first_sheet(picked, more_rows) == """
+    # FIT: origin 2027-01-07T08:15:00.002Z 46.2045 7.4139, depth 7.51 km, rms 0.017 s, gap 80, nearest 10.7 km #
+    # FIT: close with no change to finish #
+    # Edit a pick, delete its line to drop it, or add a line. Then save and close.
+    # A weight is from 0 (not used) to 1 (full). To cancel, delete every pick.
+    #
+    # station  channel  phase  time                      weight
+    ALD        HHZ      P      2027-01-07T08:15:02.575Z  1.000  # FIT: 0.000 s, 10.7 km, az 354 #
+    ALD        HHN      S      2027-01-07T08:15:04.434Z  0.500  # FIT: -0.007 s, 10.7 km, az 354 #
+    BRK        HHZ      P      2027-01-07T08:15:03.328Z  1.000  # FIT: +0.003 s, 16.1 km, az 100 #
+    COL        HHZ      P      2027-01-07T08:15:03.786Z  1.000  # FIT: -0.010 s, 17.9 km, az 196 #
+    COL        HHN      S      2027-01-07T08:15:06.557Z  0.500  # FIT: +0.006 s, 17.9 km, az 196 #
+    DRU        HHZ      P      2027-01-07T08:15:04.601Z  1.000  # FIT: -0.026 s, 24.3 km, az 274 #
+    DRU        HHN      S      2027-01-07T08:15:08.046Z  0.500  # FIT: +0.043 s, 24.3 km, az 274, worst #
+    EGG        BHZ      P      2027-01-07T08:15:08.303Z  1.000
+    EGG        HHN      S      2027-01-07T08:15:14.493Z  0.250  # FIT: +0.011 s, 46.3 km, az 34 #
+    FEE        HHZ      P      2027-01-07T08:15:07.583Z  1.000  # FIT: +0.014 s, 41.1 km, az 133 #
+    FEE        HHN      S      2027-01-07T08:15:13.089Z  0.500  # FIT: -0.010 s, 41.1 km, az 133 #
+    # FIT: no S at BRK, 16.1 km, expected 2027-01-07T08:15:05.743Z #
+    # FIT: no P at GAP, 27.3 km, expected 2027-01-07T08:15:05.150Z #
+    # FIT: no S at GAP, 27.3 km, expected 2027-01-07T08:15:08.907Z #
+    # FIT: no P at ZUG, 27.3 km, expected 2027-01-07T08:15:05.150Z #
+    # FIT: no S at ZUG, 27.3 km, expected 2027-01-07T08:15:08.907Z #
+
+    """
+}
+
 test "a pick with no weight is never the worst, the nearest or the side of a gap" {
   picked = """
     ALD HHZ P 2027-01-07T08:15:04.108Z 0.000
@@ -133,3 +179,24 @@ expect reading(1, 0, 359.4).note(true) == "# FIT: 0.000 s, 1.0 km, az 359, worst
 
 expect widest_gap([200.0, 10.25, 110.5, 300.0]) == 100.25
 expect widest_gap([40.0, 40.0, 40.0]) == 360.0
+
+test "a station's first row gives its place, and a pick's own row gives the pick's" {
+  rows = "ALD,EHZ,46.40,7.20,0\nZUG,HHZ,46.40,7.20,700\nZUG,HHN,48.00,7.40,0\n"
+  lines = first_sheet("{samples.example_event}ALD EHZ P 2027-01-07T08:15:03Z 0\n", rows).lines()
+  expect lines.filter(line => line.contains(" 27.5 km")).map(line => Text(line[..18]))
+    == ["ALD        EHZ    ", "# FIT: no P at ZUG", "# FIT: no S at ZUG"]
+}
+
+test "a station is missed out to 150 km, before rounding" {
+  rows = "IN,HHZ,47.5504,7.4135,0\nOUT,HHZ,47.5509,7.4135,0\n"
+  text = first_sheet(samples.example_event, rows)
+  expect text.count("at IN, 150.0 km") == 2 and not text.contains("OUT")
+}
+
+test "a pick that's put back at its expected time fits" {
+  all = event()
+  at = each(0..all.size)
+  text = add(sheet.write(all[..at] + all[at + 1..]), network()).text
+  expect text.count("expected") == 1
+  expect text.ends_with("expected {report.rounded_time(all[at].time)} #\n")
+}

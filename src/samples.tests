@@ -27,6 +27,28 @@ pub const model_csv = "top_km,vp,vs\n0,4.8,2.8\n3,5.9,3.4\n16,6.5,3.75\n32,8.0,4
 pub const example_event: Str = embed "../example/event.picks"
 pub const example_stations: Str = embed "../example/stations.csv"
 
+pub const example_sheet = """
+  # FIT: origin 2027-01-07T08:14:59.948Z 46.2013 7.4135, depth 8.72 km, rms 0.121 s, gap 80, nearest 11.0 km #
+  # FIT: close with no change to finish #
+  # Edit a pick, delete its line to drop it, or add a line. Then save and close.
+  # A weight is from 0 (not used) to 1 (full). To cancel, delete every pick.
+  #
+  # station  channel  phase  time                      weight
+  ALD        HHZ      P      2027-01-07T08:15:02.651Z  1.000  # FIT: -0.039 s, 11.0 km, az 355 #
+  ALD        HHN      S      2027-01-07T08:15:04.574Z  0.500  # FIT: -0.108 s, 11.0 km, az 355 #
+  BRK        HHZ      P      2027-01-07T08:15:03.236Z  1.000  # FIT: -0.111 s, 16.1 km, az 98 #
+  BRK        HHN      S      2027-01-07T08:15:06.191Z  0.500  # FIT: +0.368 s, 16.1 km, az 98, worst #
+  COL        HHZ      P      2027-01-07T08:15:03.738Z  1.000  # FIT: -0.029 s, 17.5 km, az 196 #
+  COL        HHN      S      2027-01-07T08:15:06.452Z  0.500  # FIT: -0.089 s, 17.5 km, az 196 #
+  DRU        HHZ      P      2027-01-07T08:15:04.708Z  1.000  # FIT: +0.084 s, 24.3 km, az 275 #
+  DRU        HHN      S      2027-01-07T08:15:08.145Z  0.500  # FIT: +0.108 s, 24.3 km, az 275 #
+  EGG        HHZ      P      2027-01-07T08:15:08.388Z  1.000  # FIT: -0.001 s, 46.6 km, az 34 #
+  EGG        HHN      S      2027-01-07T08:15:14.527Z  0.250  # FIT: -0.039 s, 46.6 km, az 34 #
+  FEE        HHN      S      2027-01-07T08:15:12.896Z  0.250  # FIT: -0.136 s, 40.9 km, az 133 #
+  # FIT: no P at FEE, 40.9 km, expected 2027-01-07T08:15:07.507Z #
+
+  """
+
 pub const station_codes: List<Code> = ["ALD", "BRK", "COL", "DRU", "EGG", "FEE"]
 
 pub fn network() -> Network {

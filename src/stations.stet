@@ -52,3 +52,13 @@ pub fn Stations.channels_at(self, station: Str) -> List<Text> {
 
   @sensors.filter_map((key, _) => if key.0 == station { Text(key.1) } else { none })
 }
+
+// Each station, with the sensor in its first row.
+pub fn Stations.first_sensors(self) -> Map<Code, Sensor> {
+  var first = Map<Code, Sensor>()
+  for (station, _), sensor in @sensors {
+    if not first.has(station) { first[station] = sensor }
+  }
+
+  first
+}
