@@ -27,15 +27,18 @@ pub fn edit_picks(event: [Pick], stations: Stations) -> List<Pick> fails GaveUp 
 
   // It succeeds just when the last sheet that was saved is accepted, and with that sheet's picks.
   claim succeeds
-    == (last user.any_editor returned :saved(text) and sheet.judge(text, stations) is :accepted(_))
+    == (last user.any_editor returned :saved(text)
+      and sheet.judge(text, stations, :single) is :accepted(_))
   claim if succeeds {
-    last user.any_editor returned :saved(text) and sheet.judge(text, stations) == :accepted(result)
+    last user.any_editor returned :saved(text)
+      and sheet.judge(text, stations, :single) == :accepted(result)
   }
 
   // The editor first gets the event's sheet, and after that only the last one with its comments.
   claim before user.any_editor(opened, _, _) {
     if user.any_editor called {
-      last user.any_editor returned :saved(text) and sheet.judge(text, stations) == :refused(opened)
+      last user.any_editor returned :saved(text)
+        and sheet.judge(text, stations, :single) == :refused(opened)
     } else {
       opened == sheet.write(event)
     }
@@ -43,7 +46,7 @@ pub fn edit_picks(event: [Pick], stations: Stations) -> List<Pick> fails GaveUp 
 
   // A refused sheet is reopened, unless it would be the very one that was just closed.
   claim if last user.any_editor(opened, _, _) returned :saved(text)
-      and sheet.judge(text, stations) is :refused(commented) {
+      and sheet.judge(text, stations, :single) is :refused(commented) {
     commented == opened
   }
 
@@ -79,7 +82,7 @@ pub fn edit_picks(event: [Pick], stations: Stations) -> List<Pick> fails GaveUp 
       fail if is_reopened and e.draft is none { GaveUp { ..e, draft: keep(shown) } } else { e }
     }
 
-    match sheet.judge(edited, stations) {
+    match sheet.judge(edited, stations, :single) {
       :accepted(accepted) => return accepted
       :emptied => fail GaveUp { reason: :emptied }
       :refused(commented) => {

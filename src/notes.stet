@@ -9,9 +9,9 @@ import ./velocity { local_km }
 // A sheet with notes, and what they describe. There's no origin if the picks are too few.
 pub data Noted { text: Text, picks: List<Pick>, origin: Origin? }
 
-// Locates the sheet's picks, and adds the notes for that origin.
+// Locates the sheet's picks, and replaces our comments with the notes for that origin.
 pub fn add(text: Str, network: Network) -> Noted {
-  texts = sheet.lines_without_refusals(text)
+  texts = sheet.typed_lines(text, :review)
   lines = texts.map(line => picks.read_line(line))
   picked = sheet.picks_in(lines)
   origin = changes.origin_of(network, picked)

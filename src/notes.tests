@@ -200,3 +200,33 @@ test "a pick that's put back at its expected time fits" {
   expect text.count("expected") == 1
   expect text.ends_with("expected {report.rounded_time(all[at].time)} #\n")
 }
+
+test "fresh notes replace the old, and what's typed after one stays" {
+  first = first_sheet(samples.example_event)
+  edited = first.replace("az 98 #", "az 98 # clear").replace("worst", "bad").replace("finish #", "")
+  listed = stations.read(samples.example_stations)
+  expect add(edited, Network { ..network(), stations: listed }).text
+    == first.replace("# FIT: -0.111", "# clear  # FIT: -0.111")
+}
+
+// What an analyst might put at the end of a pick's line.
+table Ending | text: Str {
+  nothing    | ""
+  spaces     | "   "
+  hash       | " #"
+  comment    | "  # FITS well # twice "
+  blank_line | "\n  "
+  own_line   | "\n#\tchecked"
+}
+
+test "clearing the notes gives back each line as it was typed" (endings: [Ending; 8]) {
+  var typed = List<Text>()
+  for at, pick in event()[..8].reversed() {
+    typed.push(" {pick.cells().join("\t")}{endings[at].text}")
+  }
+
+  text = sheet.join_lines(typed)
+  noted = add(text, network())
+  expect sheet.join_lines(sheet.typed_lines(noted.text, :review)) == text
+  expect noted.picks == picks.read_event(noted.text) and noted.text.count(" km, az ") == 8
+}

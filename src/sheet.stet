@@ -12,15 +12,17 @@ const instructions = """
 
   """
 
-// A comment of ours runs from this to the next #, so that it can be cleared without taking what the
-// analyst typed after it.
+// A comment of ours runs from one of these to the next #, so that it can be cleared without taking
+// what the analyst typed after it.
 const marker = "# REFUSED:"
-
 pub const note_marker = "# FIT:"
 
 fn refusal(reason: Str) -> Text { "{marker} {reason} #" }
 
 pub fn note(remark: Str) -> Text { "{note_marker} {remark} #" }
+
+// Only a review has notes. In a single edit, what looks like one is the analyst's own comment.
+pub type Mode = single | review
 
 pub type Verdict =
   | accepted(List<Pick>)
@@ -74,11 +76,11 @@ spec fn is_marked(reopened: [u8], texts: [Text], lines: [Line], stations: Statio
   }
 }
 
-pub fn judge(text: Str, stations: Stations) -> Verdict {
+pub fn judge(text: Str, stations: Stations, mode: Mode) -> Verdict {
   claim if result is :accepted(accepted) { is_sound(accepted, stations) }
 
   // It's refused if a line offends, and otherwise only for having too few picks.
-  spec typed = lines_without_refusals(text)
+  spec typed = typed_lines(text, mode)
   spec read = typed.map(line => picks.read_line(line))
   spec is_faulty = any at in 0..read.size { offends(read, at, stations) }
   claim if is_faulty {
@@ -99,7 +101,7 @@ pub fn judge(text: Str, stations: Stations) -> Verdict {
     }
   }
 
-  texts = lines_without_refusals(text)
+  texts = typed_lines(text, mode)
   lines = texts.map(line => picks.read_line(line))
   problems = List.filled_by(lines.size, at => problem_at(lines, at, stations))
   if problems.any(problem => problem is not none) {
@@ -187,12 +189,20 @@ fn with_comments(texts: [Text], problems: [Problem?], stations: Stations) -> Lis
   })
 }
 
-// The sheet's lines, less the comments from an earlier refusal.
-pub fn lines_without_refusals(text: Str) -> List<Text> {
-  claim result == text.trim_prefix("\u{feff}").lines().filter_map(line => without_refusal(line))
+// The sheet's lines, less our own comments.
+pub fn typed_lines(text: Str, mode: Mode) -> List<Text> {
+  claim result == text.trim_prefix("\u{feff}").lines().filter_map(line => without_ours(line, mode))
   claim every line in result { not line.has('\n') }
 
-  text.trim_prefix("\u{feff}").lines().filter_map(line => without_refusal(line))
+  text.trim_prefix("\u{feff}").lines().filter_map(line => without_ours(line, mode))
+}
+
+spec fn is_ours_at(line: [u8], at: Int, mode: Mode) -> Bool {
+  appears_at(line, marker, at) or (mode == :review and appears_at(line, note_marker, at))
+}
+
+spec fn first_of_ours(line: [u8], mode: Mode) -> Int? {
+  range_list(0, line.size).find_where(at => is_ours_at(line, at, mode))
 }
 
 spec fn is_white(text: [u8]) -> Bool {
@@ -214,34 +224,48 @@ spec fn without_comment_at(line: [u8], start: Int) -> [u8] {
 }
 
 // What's left of a line once each of our comments is taken out, from left to right.
-spec fn cleared(line: [u8]) -> [u8] {
+spec fn cleared(line: [u8], mode: Mode) -> [u8] {
   decreases line.size
 
   // However many there are, the pick before the first # is never touched.
   spec typed = line.cut('#').0
   claim result.cut('#').0 == typed or result + "  " == typed
 
-  start = line.find_bytes(marker) else return line
-  cleared(without_comment_at(line, start))
+  start = first_of_ours(line, mode) else return line
+  cleared(without_comment_at(line, start), mode)
 }
 
 // It's none if our comments were all that the line had.
-fn without_refusal(line: Str) -> Text? {
-  claim (result is none) == (line.contains(marker) and is_white(cleared(line)))
-  claim if result is some(kept) { kept.bytes == cleared(line) and not kept.contains(marker) }
+fn without_ours(line: Str, mode: Mode) -> Text? {
+  claim (result is none)
+    == (first_of_ours(line, mode) is not none and is_white(cleared(line, mode)))
+  claim if result is some(kept) {
+    kept.bytes == cleared(line, mode) and first_of_ours(kept, mode) is none
+  }
+
   claim if result is some(kept) and not line.has('\n') { not kept.has('\n') }
 
-  if not line.contains(marker) { return Text(line) }
+  if find_ours(line, mode) is none { return Text(line) }
 
   // Lines that were joined can have several.
   var kept = Text(line)
-  while kept.bytes.find_bytes(marker) is some(start) {
-    invariant cleared(kept) == cleared(line)
+  while find_ours(kept, mode) is some(start) {
+    invariant cleared(kept, mode) == cleared(line, mode)
 
     kept = cut_comment(kept, start)
   }
 
   if kept.is_blank() { none } else { kept }
+}
+
+fn find_ours(line: Str, mode: Mode) -> Int? {
+  claim result == first_of_ours(line, mode)
+
+  refusal_at = line.bytes.find_bytes(marker)
+  if mode == :single { return refusal_at }
+
+  note_at = line.bytes.find_bytes(note_marker) else return refusal_at
+  min(note_at, refusal_at else note_at)
 }
 
 fn cut_comment(line: Str, start: Size) -> Text {

@@ -10,7 +10,7 @@ const base = """
 
   """
 
-fn verdict(text: Str) -> Verdict { judge(text, network().stations) }
+fn verdict(text: Str, mode: Mode = :single) -> Verdict { judge(text, network().stations, mode) }
 
 test "a sheet that isn't edited gives back the event's picks" {
   expect verdict(each("", "\u{feff}") + write(event())) == :accepted(event())
@@ -129,14 +129,16 @@ table Piece | text: Str {
   tab       | "\t"
   hash      | "#"
   refused   | "# REFUSED:"
+  note      | "# FIT:"
   line_end  | "\n"
 }
 
 fn sheet_of(pieces: [Piece]) -> Text { pieces.map(piece => piece.text).join("") }
 
 test "a refused sheet that's left alone comes back the same" (pieces: List<Piece>) {
-  if verdict(sheet_of(pieces)) is :refused(reopened) {
-    expect verdict(reopened) == :refused(reopened)
+  mode = each(Mode.all)
+  if verdict(sheet_of(pieces), mode) is :refused(reopened) {
+    expect verdict(reopened, mode) == :refused(reopened)
   }
 }
 
@@ -156,7 +158,17 @@ test "so does one after the comment about too few picks" {
 
 test "lines that were joined lose each of our comments, and nothing else" {
   joined = "one  {refusal("first")} two  {refusal("second")} three"
-  expect without_refusal(joined) == some("one  # two  # three")
+  expect without_ours(joined, :single) == some("one  # two  # three")
+}
+
+test "a review clears a note just as it does a refusal" (pieces: List<Piece>) {
+  text = "oops\n{sheet_of(pieces)}"
+  expect verdict(text, :review) == verdict(text.replace(note_marker, marker))
+}
+
+test "outside a review, what looks like a note is the analyst's, and stays" {
+  :refused(reopened) = verdict("# FIT: mine #\noops  # FIT: good") else panic("it offends")
+  expect reopened.starts_with("# FIT: mine #\noops  # FIT: good  {marker}")
 }
 
 test "an S in a leap second isn't accepted before the next day's P" {
