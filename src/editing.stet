@@ -4,9 +4,10 @@ import exec
 import io
 import terminal { NoTerminal }
 import user
-import ./picks { Pick }
-import ./sheet
-import ./stations { Stations }
+import ./locator { Network }
+import ./notes { Noted }
+import ./picks { Pick, in_time_order }
+import ./sheet { Mode }
 
 pub type Reason =
   | no_editor
@@ -21,24 +22,31 @@ pub type Draft = saved(Path) | unsaved(Text)
 
 pub data GaveUp { reason: Reason, draft: Draft? = none }
 
-// Returns the picks of the first sheet that's accepted.
-pub fn edit_picks(event: [Pick], stations: Stations) -> List<Pick> fails GaveUp {
+// Returns the picks of the first sheet that's accepted, or in a review, of the one that ends it.
+pub fn edit_picks(event: [Pick], network: Network, mode: Mode) -> List<Pick> fails GaveUp {
+  spec stations = network.stations
   claim if succeeds { sheet.is_sound(result, stations) }
 
   // It succeeds just when the last sheet that was saved is accepted, and with that sheet's picks.
   claim succeeds
     == (last user.any_editor returned :saved(text)
-      and sheet.judge(text, stations, :single) is :accepted(_))
+      and sheet.judge(text, stations, mode) is :accepted(_))
   claim if succeeds {
     last user.any_editor returned :saved(text)
-      and sheet.judge(text, stations, :single) == :accepted(result)
+      and sheet.judge(text, stations, mode) == :accepted(result)
   }
 
-  // The editor first gets the event's sheet, and after that only the last one with its comments.
+  // The editor first gets the event's sheet, and after that only the last one, with its refusals
+  // or with notes.
   claim before user.any_editor(opened, _, _) {
     if user.any_editor called {
-      last user.any_editor returned :saved(text)
-        and sheet.judge(text, stations, :single) == :refused(opened)
+      last user.any_editor returned :saved(text) and match sheet.judge(text, stations, mode) {
+        :refused(commented) => opened == commented
+        :accepted(_) => mode == :review and has_fresh_notes(opened, text)
+        :emptied => false
+      }
+    } else if mode == :review {
+      has_fresh_notes(opened, sheet.write(event))
     } else {
       opened == sheet.write(event)
     }
@@ -46,11 +54,11 @@ pub fn edit_picks(event: [Pick], stations: Stations) -> List<Pick> fails GaveUp 
 
   // A refused sheet is reopened, unless it would be the very one that was just closed.
   claim if last user.any_editor(opened, _, _) returned :saved(text)
-      and sheet.judge(text, stations, :single) is :refused(commented) {
+      and sheet.judge(text, stations, mode) is :refused(commented) {
     commented == opened
   }
 
-  // Once a sheet has been refused, giving up leaves a draft, unless the analyst emptied the sheet.
+  // Once a sheet has been reopened, giving up leaves a draft, unless the analyst emptied the sheet.
   claim if fails GaveUp { reason, draft: none } {
     reason is :emptied or (user.any_editor.calls.size == 1 and reason is not :still_refused)
   }
@@ -62,7 +70,7 @@ pub fn edit_picks(event: [Pick], stations: Stations) -> List<Pick> fails GaveUp 
     fails GaveUp { draft: some(draft), .. } and identical(draft, Draft.saved(path))
   }
 
-  // Any other draft is the last sheet that was refused.
+  // Any other draft is the last sheet that was reopened.
   claim if fails GaveUp { draft: some(draft), .. } {
     (last keep returned kept and identical(kept, draft))
       or (last user.any_editor returned :draft_left(path, _)
@@ -70,10 +78,16 @@ pub fn edit_picks(event: [Pick], stations: Stations) -> List<Pick> fails GaveUp 
   }
 
   claim before keep(kept) {
-    last sheet.judge returned :refused(commented) and kept == commented
+    (last sheet.judge returned :refused(commented) and kept == commented)
+      or (last sheet.judge returned :accepted(_)
+        and last notes.add returned noted
+        and kept == noted.text)
   }
 
-  var shown = sheet.write(event), is_reopened = false
+  // The last sheet that had notes. It outlasts a refusal, so that the next can say what moved.
+  var noted: Noted? = if mode == :review { notes.add(sheet.write(event), network) } else { none }
+  var shown = if noted is some(first) { first.text } else { sheet.write(event) }
+  var is_reopened = false
   loop {
     invariant is_reopened == (user.any_editor.calls.size > 0)
 
@@ -82,8 +96,15 @@ pub fn edit_picks(event: [Pick], stations: Stations) -> List<Pick> fails GaveUp 
       fail if is_reopened and e.draft is none { GaveUp { ..e, draft: keep(shown) } } else { e }
     }
 
-    match sheet.judge(edited, stations, :single) {
-      :accepted(accepted) => return accepted
+    match sheet.judge(edited, network.stations, mode) {
+      :accepted(accepted) => {
+        latest = noted else return accepted
+        if ends_review(latest, shown, accepted) { return accepted }
+
+        next = notes.add(edited, network, latest.origin)
+        shown = next.text
+        noted = next
+      }
       :emptied => fail GaveUp { reason: :emptied }
       :refused(commented) => {
         // Without this, an editor that returns at once would be reopened forever. Comparing after
@@ -91,10 +112,22 @@ pub fn edit_picks(event: [Pick], stations: Stations) -> List<Pick> fails GaveUp 
         if commented == shown { fail GaveUp { reason: :still_refused, draft: keep(shown) } }
 
         shown = commented
-        is_reopened = true
       }
     }
+
+    is_reopened = true
   }
+}
+
+spec fn has_fresh_notes(opened: Str, text: Str) -> Bool {
+  last notes.add(given, _, _) returned noted and given == text and opened == noted.text
+}
+
+// Whether the sheet that was opened showed an origin, and came back with the same picks.
+fn ends_review(latest: Noted, opened: Str, accepted: [Pick]) -> Bool {
+  opened == latest.text
+    and latest.origin is not none
+    and in_time_order(accepted) == in_time_order(latest.picks)
 }
 
 fn open_editor(text: Str) -> Text fails GaveUp {

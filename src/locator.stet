@@ -4,7 +4,7 @@ import math { tau }
 import vectors { Vec3, vec3 }
 import extra/dual { Dual, Elementary }
 import ./earth { Place }
-import ./picks { Phase, Pick }
+import ./picks { Phase, Pick, in_time_order }
 import ./stations { Sensor, Stations }
 import ./velocity { max_depth_km }
 
@@ -51,7 +51,10 @@ pub fn Network.expected(self, origin: Origin, phase: Phase, sensor: Sensor) -> M
 pub fn Network.locate(self, picks: [Pick]) -> Origin {
   require is_locatable(picks)
 
-  used = picks.filter(pick => pick.weight > 0).sorted_by(pick => (pick.time, pick.id.label()))
+  @best_fit(in_time_order(picks).filter(pick => pick.weight > 0))
+}
+
+fn Network.best_fit(self, used: [Pick]) -> Origin {
   first = used[0]
   fit = Fit {
     model: @model,

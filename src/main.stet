@@ -1,4 +1,4 @@
-// picksheet EVENT --stations FILE --model FILE [--out FILE] [--show]
+// picksheet EVENT --stations FILE --model FILE [--out FILE] [--review] [--show]
 import cli
 import io
 import system
@@ -19,8 +19,9 @@ data Options {
   stations: cli.File,  // a CSV file of station, channel, latitude, longitude and elevation_m
   model: cli.File,     // a CSV file of top_km, vp and vs, with a row for each layer
   out: cli.File?,      // save the corrected picks here
+  review: Bool,        // show the fit in the sheet, and reopen it until it's closed with no change
   show: Bool,          // print the sheet with the fit in it, and open no editor
-} where not show or out is none, "--show can't be used with --out"
+} where not show or (out is none and not review), "--show can't be used with --out or --review"
 
 Options is cli.Cli {
   event as "EVENT",
@@ -68,12 +69,13 @@ fn read_network(options: Options) -> Network {
   }
 }
 
-fn stop_for(gave_up: GaveUp) -> Stop {
+fn stop_for(gave_up: GaveUp, mode: sheet.Mode) -> Stop {
   if gave_up.reason is :no_editor {
     return Stop { exit: :bad_setup, message: gave_up.reason.message() }
   }
 
-  var message = "{gave_up.reason.message()}, so nothing was relocated"
+  outcome = if mode == :review { "there's no report" } else { "nothing was relocated" }
+  var message = "{gave_up.reason.message()}, so {outcome}"
   if gave_up.draft is some(draft) { message += ". {hand_over(draft)}" }
   Stop { exit: :gave_up, message }
 }
@@ -108,10 +110,10 @@ spec fn is_no_input(path: Path, options: Options) -> Bool {
 
 fn run(options: Options) {
   // The editor gets the event's picks, and what's relocated is what came back from it.
-  claim before editing.edit_picks(event, listed) {
+  claim before editing.edit_picks(event, network, mode) {
     read_event(options.event) returned event
-      and last read_network returned network
-      and identical(network.stations, listed)
+      and (last read_network returned given and identical(given, network))
+      and (mode == :review) == options.review
   }
 
   claim before changes.compare(network, event, edited) {
@@ -142,7 +144,7 @@ fn run(options: Options) {
   }
 
   // An --out that's an input is found before the analyst has done any work.
-  claim before editing.edit_picks(_, _) {
+  claim before editing.edit_picks(_, _, _) {
     if options.out is some(out) { is_no_input(out.path(), options) }
   }
 
@@ -158,7 +160,8 @@ fn run(options: Options) {
   refuse_input_as_out(options)
   prove if options.out is some(out) { is_no_input(out.path(), options) }
 
-  edited = editing.edit_picks(event, network.stations) catch e { fail stop_for(e) }
+  mode: sheet.Mode = if options.review { :review } else { :single }
+  edited = editing.edit_picks(event, network, mode) catch e { fail stop_for(e, mode) }
   comparison = changes.compare(network, event, edited)
 
   var faults = List<Text>()

@@ -3,7 +3,7 @@ import server/scenarios { CommandResult, read_file, run_command, start_command, 
 import ./samples
 
 // Stands in for the shell that runs the editor. In its Nth run, it copies the sheet to shown-N.
-// Then it does what each line of keys-N says: "OLD => NEW", "clear", "draw" or "exit 1".
+// Then it does what each line of keys-N says: "OLD => NEW", "clear", "paste", "draw" or "exit 1".
 // In OLD and NEW, \n stands for a line break.
 fn fake_editor(_program: Str) -> u8 {
   follow_keys() catch e { io.report(99, "fake editor: {e}") }
@@ -20,6 +20,11 @@ fn follow_keys() -> u8 {
 
   for step in io.read_text("keys-{turn}").lines() {
     if step == "exit 1" { return 1 }
+    if step == "paste" {
+      io.copy_file("clipboard", sheet_file)
+      continue
+    }
+
     if step == "draw" {
       Console.print("screen {turn}")
       continue
@@ -217,8 +222,163 @@ test "--show prints the sheet with its notes, and needs no editor" with scenario
 
 test "--show with an option for editing is a bad input" with scenarios {
   with_editor([], () => {
-    outcome = run_command("{command} --show --out fixed.picks")
+    outcome = run_command("{command} --show {each("--out fixed.picks", "--review")}")
     expect outcome.exit_code == 2 and outcome.stdout == "" and outcome.stderr.contains("--out")
     expect read_file("fixed.picks") is none and read_file("shown-1") is none
+  })
+}
+
+const review = "{command} --review"
+
+// As `with_editor`, on the files in example/.
+fn with_example(keys: [Str], scene: fn()) {
+  with_editor(keys, () => {
+    write_file("event", samples.example_event)
+    write_file("stations", samples.example_stations)
+    scene()
+  })
+}
+
+fn times_opened() -> Int {
+  var turns = 0
+  while read_file("shown-{turns + 1}") is not none { turns += 1 }
+  turns
+}
+
+// Edits the event straight to this sheet, without --review, and saves the picks in `direct`.
+fn edit_straight_to(text: Str) -> CommandResult {
+  write_file("keys-{times_opened() + 1}", "paste")
+  write_file("clipboard", text)
+  run_command("{command} --out direct")
+}
+
+test "a review reopens with the new fit, and ends when nothing changes" with scenarios {
+  with_example(["06.191 => 05.591"; 3], () => {
+    outcome = run_command(review)
+    expect times_opened() == 2 and shown(1) == samples.example_sheet
+    expect shown(2).starts_with("""
+      # FIT: origin 2027-01-07T08:15:00.000Z 46.2000 7.4200, depth 7.50 km, rms 0.000 s, gap 77, nearest 11.2 km #
+      # FIT: moved 1.3 km, rms was 0.121 s #
+      # FIT: close with no change to finish #
+      # Edit a pick
+      """)
+    expect not shown(2).contains("worst")
+    expect shown(2).ends_with("no P at FEE, 40.5 km, expected 2027-01-07T08:15:07.451Z #\n")
+    expect outcome.exit_code == 0 and outcome == run_command(command)
+  })
+}
+
+test "a refused round has no notes, and a failed editor keeps every round's edits" with scenarios {
+  keys = ["06.191 => 05.591\n# station => # checked BRK\\n# station", "04.574 => 01.574", "exit 1"]
+  with_example(keys, () => {
+    outcome = run_command("{review} --out fixed.picks")
+    expect not shown(3).contains("# FIT:") and shown(3).count("REFUSED") == 1
+    expect shown(3).contains("01.574Z  0.500  # REFUSED: this S comes before")
+    expect outcome.exit_code == 1 and outcome.stdout == "" and read_file("fixed.picks") is none
+    expect draft_named_in(outcome.stderr) == shown(3)
+    expect ["05.591", "01.574", "# checked BRK"].all(part => shown(3).contains(part))
+  })
+}
+
+test "however a review is given up after a change, the draft has the latest edits" with scenarios {
+  (second, latest) = each(
+    ("exit 1", "04.574"),
+    ("04.574 => 04.600\nexit 1", "04.600"),
+    ("04.574 => 01.574", "01.574"),  // refused, and then closed with no change
+  )
+
+  with_example(["06.191 => 05.591", second], () => {
+    outcome = run_command("{review} --out fixed.picks")
+    expect outcome.exit_code == 1 and outcome.stdout == "" and read_file("fixed.picks") is none
+    expect ["05.591", latest].all(part => draft_named_in(outcome.stderr).contains(part))
+  })
+}
+
+test "deleting every pick cancels a review, even if its notes are left" with scenarios {
+  with_example(["06.191 => 05.591", each("clear", "\\n => \\n# ")], () => {
+    expect run_command(review) == CommandResult {
+      exit_code: 1,
+      stderr: "picksheet: the sheet has no picks, so there's no report\n",
+    }
+  })
+}
+
+test "a mended sheet reopens, and is compared with the last origin that was shown" with scenarios {
+  with_example(["06.191 => 05.591", "04.574 => 01.574", "01.574 => 04.574"], () => {
+    expect run_command(review).exit_code == 0 and times_opened() == 4
+    expect shown(4) == shown(2).replace("1.3 km, rms was 0.121", "0.0 km, rms was 0.000")
+  })
+}
+
+test "a new order, comment or spelling is no change to the picks" with scenarios {
+  line = "EGG HHZ P 2027-01-07T09:15:08.388+01:00 1"
+  keys = each(
+    "worst => fine",
+    "az 98 # => az 98 # mine",
+    "EGG        HHZ => # \nALD        HHZ => {line}\\nALD HHZ",
+  )
+  with_example([keys], () => {
+    outcome = run_command(review)
+    expect outcome.exit_code == 0 and times_opened() == 1
+    expect outcome.stdout.lines()[5].starts_with(if keys.contains(line) { "EGG" } else { "ALD" })
+  })
+}
+
+test "a review that begins with no origin has none to compare with" with scenarios {
+  with_editor(["0.000 => 1.000"], () => {
+    write_file("event", event_text.replace("00Z 1", "00Z 0"))
+    expect run_command(review).stdout.contains("too few picks to locate") and times_opened() == 2
+    expect shown(1).starts_with("# FIT: too few picks to locate #\n# Edit")
+    expect shown(2).lines()[1] == "# FIT: close with no change to finish #"
+  })
+}
+
+test "an event that breaks a rule can't be finished as it is" with scenarios {
+  with_editor([], () => {
+    (from, to) = each(("04.800", "01.800"), ("EGG HHZ", "EGG BHZ"))
+    write_file("event", event_text.replace(from, to))
+    outcome = run_command(review)
+    expect outcome.exit_code == 1 and outcome.stdout == "" and times_opened() == 2
+    expect shown(1).starts_with("# FIT: origin") and shown(2).count("REFUSED") == 1
+  })
+}
+
+// Each of these is one round's keys, and does nothing if the sheet doesn't have what it looks for.
+table Move | keys: Str {
+  mend     | "06.191 => 05.591"
+  undo     | "05.591 => 06.191"
+  mistake  | "04.574 => 01.574"
+  repair   | "01.574 => 04.574"
+  reweight | "0.250 => 0.000"
+  drop     | "\\nDRU => \\n# DRU"
+  add      | "# FIT: no P at FEE => FEE HHZ P 2027-01-07T08:15:07.4Z 1 # FIT:"
+  annotate | "03.738Z => 03.758Z\naz 275 # => az 275 # noisy"
+}
+
+// Up to two moves a round, so that a round seldom changes nothing.
+test "after any rounds, the notes, the report and --out are those of one edit" (
+  rounds: [[Move; 2]; 4],
+) with scenarios {
+  set_time_limit(120s)
+  keys = rounds.map(moves => moves.map(move => move.keys).join("\n")) + [Text(Move.repair.keys)]
+  with_example(keys.map(round => round[..]), () => {
+    outcome = run_command("{review} --out reviewed")
+    last = shown(times_opened())
+    if last.contains("REFUSED") {
+      expect outcome.exit_code == 1 and outcome.stdout == "" and read_file("reviewed") is none
+      expect draft_named_in(outcome.stderr) == last
+      return
+    }
+
+    expect outcome.exit_code == 0 and outcome == edit_straight_to(last)
+    expect read_file("reviewed") == read_file("direct")
+
+    // The report's new origin and residuals are the ones in the last sheet.
+    report = outcome.stdout.lines().map(line => line.words().list())
+    [_, time, north, east, depth, rms, ..] = report[2] else panic("it's the new origin")
+    expect last.starts_with("# FIT: origin {time} {north} {east}, depth {depth} km, rms {rms} s")
+    for at, line in last.lines().filter(line => not line.starts_with("#")) {
+      expect line.contains("# FIT: {report[5 + at][6]} s,")
+    }
   })
 }

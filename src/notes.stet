@@ -10,13 +10,14 @@ import ./velocity { local_km }
 pub data Noted { text: Text, picks: List<Pick>, origin: Origin? }
 
 // Locates the sheet's picks, and replaces our comments with the notes for that origin.
-pub fn add(text: Str, network: Network) -> Noted {
+// `earlier` is the last origin that was shown.
+pub fn add(text: Str, network: Network, earlier: Origin? = none) -> Noted {
   texts = sheet.typed_lines(text, :review)
   lines = texts.map(line => picks.read_line(line))
   picked = sheet.picks_in(lines)
   origin = changes.origin_of(network, picked)
   noted: List<Text> = match origin {
-    some(found) => origin_notes(network, found, picked)
+    some(found) => origin_notes(network, found, picked, earlier)
       + with_pick_notes(texts, readings(network, found, lines))
       + missing_picks(network, found, picked).map(missing => missing.note())
     none => [note("too few picks to locate")] + texts
@@ -25,7 +26,7 @@ pub fn add(text: Str, network: Network) -> Noted {
   Noted { text: sheet.join_lines(noted), picks: picked, origin }
 }
 
-fn origin_notes(network: Network, origin: Origin, picked: [Pick]) -> List<Text> {
+fn origin_notes(network: Network, origin: Origin, picked: [Pick], earlier: Origin?) -> List<Text> {
   used = picked.filter(pick => pick.weight > 0 and network.stations.lists(pick.id))
   gap = widest_gap(
     used.map(pick => origin.place.azimuth_to(network.stations.sensor(pick.id).place))
@@ -39,10 +40,14 @@ fn origin_notes(network: Network, origin: Origin, picked: [Pick]) -> List<Text> 
     "nearest {origin.nearest_km.to_fixed(1)} km",
   ]
 
-  [
-    note((summary + report.marks(origin, network.model)).join(", ")),
-    note("close with no change to finish"),
-  ]
+  var remarks: List<Text> = [(summary + report.marks(origin, network.model)).join(", ")]
+  if earlier is some(was) {
+    km = was.place.km_to(origin.place).hypot(origin.depth_km - was.depth_km)
+    remarks.push("moved {km.to_fixed(1)} km, rms was {report.figures(was).rms} s")
+  }
+
+  remarks.push("close with no change to finish")
+  remarks.map(remark => note(remark))
 }
 
 // The widest angle that has none of these azimuths in it.

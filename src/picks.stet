@@ -77,6 +77,11 @@ pub spec fn has_distinct_ids(picks: [Pick]) -> Bool {
   }
 }
 
+// Picks that have distinct ids come out the same, whatever order they were in.
+pub fn in_time_order(picks: [Pick]) -> List<Pick> {
+  picks.sorted_by(pick => (pick.time, pick.id.label()))
+}
+
 // Reads an event's file, in which no two picks may have the same id.
 pub fn read_event(text: Str) -> List<Pick> {
   claim if succeeds { has_distinct_ids(result) }
