@@ -14,6 +14,7 @@ pub type Reason =
   | editor_failed(exec.ExitStatus)
   | file_failed(Text)
   | emptied
+  | bare_returns
   | still_refused
 
 // Where the analyst's edits are, once a session has ended without them. `unsaved` has the sheet
@@ -65,12 +66,15 @@ pub fn edit_picks(event: [Pick], network: Network, mode: Mode) -> List<Pick> fai
 
   claim if fails GaveUp { reason: :emptied, .. } { last sheet.judge returned :emptied }
 
-  // A file that the editor left has the latest edits, so it's always the draft.
-  claim if last user.any_editor returned :draft_left(path, _) {
-    fails GaveUp { draft: some(draft), .. } and identical(draft, Draft.saved(path))
+  // A file that the editor left has the latest edits, so it's the draft, unless a review finds it
+  // empty.
+  claim after user.any_editor returned :draft_left(path, _) {
+    fails GaveUp { draft: some(draft), .. }
+      and (identical(draft, Draft.saved(path))
+        or (mode == :review and has_bytes(path) returned false))
   }
 
-  // Any other draft is the last sheet that was reopened.
+  // Any other draft is the last sheet that was reopened, or one whose line endings were mended.
   claim if fails GaveUp { draft: some(draft), .. } {
     (last keep returned kept and identical(kept, draft))
       or (last user.any_editor returned :draft_left(path, _)
@@ -82,6 +86,10 @@ pub fn edit_picks(event: [Pick], network: Network, mode: Mode) -> List<Pick> fai
       or (last sheet.judge returned :accepted(_)
         and last notes.add returned noted
         and kept == noted.text)
+      or (mode == :review
+        and last user.any_editor returned :saved(text)
+        and sheet.judge(text, stations, mode) == :emptied
+        and kept == text.replace("\r", "\n"))
   }
 
   // The last sheet that had notes. It outlasts a refusal, so that the next can say what moved.
@@ -93,7 +101,8 @@ pub fn edit_picks(event: [Pick], network: Network, mode: Mode) -> List<Pick> fai
 
     edited = open_editor(shown) catch e {
       // A reopened sheet holds edits that are nowhere else.
-      fail if is_reopened and e.draft is none { GaveUp { ..e, draft: keep(shown) } } else { e }
+      if is_reopened and not has_edits(e.draft, mode) { fail GaveUp { ..e, draft: keep(shown) } }
+      fail e
     }
 
     match sheet.judge(edited, network.stations, mode) {
@@ -105,7 +114,15 @@ pub fn edit_picks(event: [Pick], network: Network, mode: Mode) -> List<Pick> fai
         shown = next.text
         noted = next
       }
-      :emptied => fail GaveUp { reason: :emptied }
+      :emptied => {
+        // With CR alone between its lines, a whole sheet reads as one comment.
+        mended = edited.replace("\r", "\n")
+        if mode == :review and sheet.judge(mended, network.stations, mode) != :emptied {
+          fail GaveUp { reason: :bare_returns, draft: keep(mended) }
+        }
+
+        fail GaveUp { reason: :emptied }
+      }
       :refused(commented) => {
         // Without this, an editor that returns at once would be reopened forever. Comparing after
         // the comments are rewritten ignores any change to those, or to the line endings.
@@ -128,6 +145,18 @@ fn ends_review(latest: Noted, opened: Str, accepted: [Pick]) -> Bool {
   opened == latest.text
     and latest.origin is not none
     and in_time_order(accepted) == in_time_order(latest.picks)
+}
+
+// An editor that dies while it saves can leave an empty file, which mustn't take the place of a
+// review's earlier rounds.
+fn has_edits(draft: Draft?, mode: Mode) -> Bool {
+  some(:saved(path)) = draft else return false
+  mode == :single or has_bytes(path)
+}
+
+fn has_bytes(path: Path) -> Bool {
+  found = io.stat(path) catch _ { return false }
+  found is some(file) and file.size > 0
 }
 
 fn open_editor(text: Str) -> Text fails GaveUp {
@@ -168,6 +197,7 @@ pub fn Reason.message(self) -> Text {
     :editor_failed(_) => "the editor couldn't be run"
     :file_failed(message) => "the sheet couldn't be passed to or from the editor: {message}"
     :emptied => "the sheet has no picks"
+    :bare_returns => "the sheet's lines end with CR alone"
     :still_refused => "the refused sheet was closed with no change"
   }
 }

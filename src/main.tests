@@ -4,7 +4,7 @@ import ./samples
 
 // Stands in for the shell that runs the editor. In its Nth run, it copies the sheet to shown-N.
 // Then it does what each line of keys-N says: "OLD => NEW", "clear", "paste", "draw" or "exit 1".
-// In OLD and NEW, \n stands for a line break.
+// In OLD and NEW, \n and \r stand for LF and CR.
 fn fake_editor(_program: Str) -> u8 {
   follow_keys() catch e { io.report(99, "fake editor: {e}") }
 }
@@ -30,7 +30,7 @@ fn follow_keys() -> u8 {
       continue
     }
 
-    change = step.replace(`\n`, "\n")
+    change = step.replace(`\n`, "\n").replace(`\r`, "\r")
     text = if change.cut_text(" => ") is (from, some(to)) { text.replace(from, to) } else { "" }
     io.save(sheet_file, text)
   }
@@ -284,7 +284,9 @@ test "however a review is given up after a change, the draft has the latest edit
   (second, latest) = each(
     ("exit 1", "04.574"),
     ("04.574 => 04.600\nexit 1", "04.600"),
-    ("04.574 => 01.574", "01.574"),  // refused, and then closed with no change
+    ("clear\nexit 1", "04.574"),                 // died while it saved
+    ("04.574 => 04.600\n\\n => \\r", "04.600"),  // saved with CR alone
+    ("04.574 => 01.574", "01.574"),              // refused, and then closed with no change
   )
 
   with_example(["06.191 => 05.591", second], () => {
