@@ -1,6 +1,7 @@
 // picksheet EVENT --stations FILE --model FILE [--out FILE] [--review] [--show]
 import cli
 import io
+import sockets
 import system
 import user
 import ./changes
@@ -192,11 +193,18 @@ fn show(options: Options) {
   }
 }
 
-fn main() -> u8 {
-  options = cli.read<Options>("picksheet") catch e { return cli.report(e) }
+fn exit_code_of(options: Options) -> u8 {
   (if options.show { show(options) } else { run(options) }) catch stop {
     return io.report(stop.exit.code, "picksheet: {system.unquoted_line(stop.message)}")
   }
 
   0
+}
+
+fn main() -> u8 {
+  options = cli.read<Options>("picksheet") catch e { return cli.report(e) }
+  if not options.review { return exit_code_of(options) }
+
+  // While a review relocates, the edits of all of its rounds are only in memory.
+  sockets.ignore_signals([:int], () => exit_code_of(options))
 }

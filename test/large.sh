@@ -20,3 +20,19 @@ VISUAL="sed -i /^S1[[:space:]]/d" "$PROGRAM" event -s stations -m model > out
 grep -q '^new .*T08:15:00.000Z  *0\.1000  *179\.9000  *10\.00  *0\.000$' out || { head -3 out; exit 1; }
 [ "$(grep -c dropped out)" = 2 ]
 [ "$(wc -l < out)" -eq $((count * 2 + 5)) ]
+
+# A review of the same edit, with Ctrl-C pressed again and again while the first round is relocated.
+cat > editor <<'END'
+if grep -q '^# FIT: moved' "$1"; then
+  touch reopened
+  while [ ! -e stopped ]; do sleep 0.01; done
+  cp "$1" last_sheet
+else
+  sed -i '/^S1[[:space:]]/d' "$1"
+  (while [ ! -e reopened ] && kill -INT "$(cat pid)"; do sleep 0.01; done; touch stopped) &
+fi
+END
+VISUAL="sh editor" sh -c 'echo $$ > pid; exec "$PROGRAM" event -s stations -m model --review' > reviewed
+cmp out reviewed
+[ "$(grep -c ' km, az ' last_sheet)" -eq $((count * 2 - 2)) ]
+[ "$(grep -c '^# FIT: no [PS] at S1,' last_sheet)" = 2 ]

@@ -61,6 +61,27 @@ expect_text err "the picks weren't saved: gone/mended: no such file or folder, a
 expect_text err "Your edits are in $(ls "$TMPDIR"/*)"
 expect_text drafts/edits-*.picks 05.591Z
 
+review_with() {
+  expect_exit "$1" env EDITOR="$2" "$PROGRAM" event.picks -s stations.csv -m model.csv --review
+}
+
+# A review prints what one edit does, and leaves no file behind.
+rm drafts/*
+edit_with 0 "sed -i s/06.191/05.591/"
+mv out direct
+review_with 0 "sed -i s/06.191/05.591/"
+cmp out direct
+[ -z "$(ls -A drafts)" ]
+
+# An editor that Ctrl-C ends has failed, and the earlier round is kept.
+cat > editor <<'END'
+if grep -q 05.591 "$1"; then kill -INT $$; exit 130; fi
+sed -i s/06.191/05.591/ "$1"
+END
+review_with 1 "sh editor"
+[ ! -s out ]
+expect_text drafts/edits-*.picks 05.591Z
+
 expect_exit 3 sh -c '"$PROGRAM" event.picks -s stations.csv -m model.csv --show > /dev/full'
 expect_text err "the sheet wasn't printed"
 
