@@ -101,14 +101,19 @@ pub fn compare(network: Network, event: [Pick], edited: [Pick]) -> Comparison {
     }
   })
 
-  dropped = event.filter(pick => not edited.any(other => other.id == pick.id)).map(pick => Row {
+  left_out = event.filter(pick => not edited.any(other => other.id == pick.id))
+  prove left_out == gone
+  prove if edited == event { left_out.is_empty() } by {
+    prove every pick in event { edited.any(other => other.id == pick.id) }
+  }
+
+  dropped = left_out.map(pick => Row {
     pick,
     history: :dropped,
     old_residual: old_residual(network, old_origin, pick),
     new_residual: none,
   })
 
-  prove if edited == event { dropped.is_empty() }
   prove if edited == event and has_distinct_ids(event) {
     every at, pick in edited { kept_or_added[at].history == :kept(pick) }
   }

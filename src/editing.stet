@@ -82,10 +82,7 @@ pub fn edit_picks(event: [Pick], network: Network, mode: Mode) -> List<Pick> fai
   }
 
   claim before keep(kept) {
-    (last sheet.judge returned :refused(commented) and kept == commented)
-      or (last sheet.judge returned :accepted(_)
-        and last notes.add returned noted
-        and kept == noted.text)
+    is_latest(kept)
       or (mode == :review
         and last user.any_editor returned :saved(text)
         and sheet.judge(text, stations, mode) == :emptied
@@ -98,6 +95,8 @@ pub fn edit_picks(event: [Pick], network: Network, mode: Mode) -> List<Pick> fai
   var is_reopened = false
   loop {
     invariant is_reopened == (user.any_editor.calls.size > 0)
+    invariant (noted is not none) == (mode == :review)
+    invariant if is_reopened { is_latest(shown) }
 
     edited = open_editor(shown) catch e {
       // A reopened sheet holds edits that are nowhere else.
@@ -134,6 +133,14 @@ pub fn edit_picks(event: [Pick], network: Network, mode: Mode) -> List<Pick> fai
 
     is_reopened = true
   }
+}
+
+// Whether this is the last sheet that was judged, with its refusals or its notes.
+spec fn is_latest(text: Str) -> Bool {
+  (last sheet.judge returned :refused(commented) and text == commented)
+    or (last sheet.judge returned :accepted(_)
+      and last notes.add returned noted
+      and text == noted.text)
 }
 
 spec fn has_fresh_notes(opened: Str, text: Str) -> Bool {

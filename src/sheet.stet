@@ -202,6 +202,12 @@ spec fn is_ours_at(line: [u8], at: Int, mode: Mode) -> Bool {
 }
 
 spec fn first_of_ours(line: [u8], mode: Mode) -> Int? {
+  claim match result {
+    some(start) => is_ours_at(line, start, mode)
+      and every at in 0..start { not is_ours_at(line, at, mode) }
+    none => every at in 0..line.size { not is_ours_at(line, at, mode) }
+  }
+
   range_list(0, line.size).find_where(at => is_ours_at(line, at, mode))
 }
 
