@@ -1,6 +1,6 @@
 // Locates an event before and after an edit, and sets each pick's two residuals side by side.
 import ./locator { Network, Origin, Seconds }
-import ./picks { Pick, has_distinct_ids }
+import ./picks { Pick, has_distinct_ids, in_time_order }
 import ./sheet
 
 // The old origin is none if the event had too few picks to locate.
@@ -130,6 +130,17 @@ pub fn origin_of(network: Network, picks: [Pick]) -> Origin? {
 
   placed = picks.filter(pick => network.stations.lists(pick.id))
   if locator.is_locatable(placed) { network.locate(placed) } else { none }
+}
+
+// The origin of a sound sheet is that of any other with the same picks.
+pub proof fn order_is_ignored(network: Network, other: [Pick], edited: [Pick]) {
+  require sheet.is_sound(edited, network.stations), in_time_order(edited) == in_time_order(other)
+  claim if origin_of(network, other) is some(origin) and locator.is_locatable(edited) {
+    identical(origin, network.locate(edited))
+  }
+
+  prove every pick in other { edited.has(pick) }
+  prove other.filter(pick => sheet.is_listed(pick, network.stations)) == other
 }
 
 fn old_residual(network: Network, origin: Origin?, pick: Pick) -> Seconds? {

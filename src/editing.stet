@@ -4,6 +4,7 @@ import exec
 import io
 import terminal { NoTerminal }
 import user
+import ./changes
 import ./locator { Network }
 import ./notes { Noted }
 import ./picks { Pick, in_time_order }
@@ -53,6 +54,32 @@ pub fn edit_picks(event: [Pick], network: Network, mode: Mode) -> List<Pick> fai
     }
   }
 
+  // Notes are made only in a review, for the event or for a sheet that was just accepted. Each set
+  // is compared with the origin of the one before.
+  claim before notes.add(given, used, earlier) {
+    mode == :review
+      and identical(used, network)
+      and if user.any_editor called {
+        last user.any_editor returned :saved(text)
+          and given == text
+          and sheet.judge(text, stations, mode) is :accepted(_)
+          and last notes.add returned previous
+          and identical(earlier, previous.origin)
+      } else {
+        given == sheet.write(event) and earlier is none
+      }
+  }
+
+  // A review ends on the picks that its last sheet opened with, and on the origin that it showed.
+  claim if succeeds and mode == :review {
+    last user.any_editor(opened, _, _) returned _
+      and last notes.add returned shown
+      and opened == shown.text
+      and is_permutation(result, shown.picks)
+      and shown.origin is some(origin)
+      and identical(origin, network.locate(result))
+  }
+
   // A refused sheet is reopened, unless it would be the very one that was just closed.
   claim if last user.any_editor(opened, _, _) returned :saved(text)
       and sheet.judge(text, stations, mode) is :refused(commented) {
@@ -97,6 +124,11 @@ pub fn edit_picks(event: [Pick], network: Network, mode: Mode) -> List<Pick> fai
     invariant is_reopened == (user.any_editor.calls.size > 0)
     invariant (noted is not none) == (mode == :review)
     invariant if is_reopened { is_latest(shown) }
+    invariant if noted is some(latest) {
+      last notes.add returned made
+        and identical(made, latest)
+        and identical(latest.origin, changes.origin_of(network, latest.picks))
+    }
 
     edited = open_editor(shown) catch e {
       // A reopened sheet holds edits that are nowhere else.
@@ -107,7 +139,10 @@ pub fn edit_picks(event: [Pick], network: Network, mode: Mode) -> List<Pick> fai
     match sheet.judge(edited, network.stations, mode) {
       :accepted(accepted) => {
         latest = noted else return accepted
-        if ends_review(latest, shown, accepted) { return accepted }
+        if ends_review(latest, shown, accepted) {
+          proof changes.order_is_ignored(network, latest.picks, accepted)
+          return accepted
+        }
 
         next = notes.add(edited, network, latest.origin)
         shown = next.text
@@ -149,6 +184,8 @@ spec fn has_fresh_notes(opened: Str, text: Str) -> Bool {
 
 // Whether the sheet that was opened showed an origin, and came back with the same picks.
 fn ends_review(latest: Noted, opened: Str, accepted: [Pick]) -> Bool {
+  claim if result { is_permutation(accepted, latest.picks) }
+
   opened == latest.text
     and latest.origin is not none
     and in_time_order(accepted) == in_time_order(latest.picks)

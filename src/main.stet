@@ -33,6 +33,7 @@ Options is cli.Cli {
 
 // `compare` has to be given a sound sheet, and nothing else may relocate but a sheet's notes.
 claim never uses locator.Network.locate except [changes.compare, notes.add]
+claim never uses notes.add except [editing.edit_picks, show]
 
 // Only `run` saves to a file that the analyst named. The others are new files in the temp folder.
 claim never uses files except [files.read, io.save, io.save_private, user.any_editor]
@@ -186,6 +187,15 @@ fn run(options: Options) {
 
 // Prints the event's sheet with its notes.
 fn show(options: Options) {
+  claim never uses programs
+  claim before notes.add(text, _, _) {
+    last read_event(options.event) returned event and text == sheet.write(event)
+  }
+
+  claim before io.write_stdout(printed) {
+    last notes.add returned noted and printed == noted.text.bytes
+  }
+
   event = read_event(options.event)
   noted = notes.add(sheet.write(event), read_network(options))
   io.write_stdout(noted.text) catch e {

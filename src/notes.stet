@@ -3,7 +3,7 @@ import ./changes
 import ./locator { Network, Origin, Seconds }
 import ./picks { Code, Line, Phase, Pick }
 import ./report
-import ./sheet { note }
+import ./sheet { note, note_marker }
 import ./velocity { local_km }
 
 // A sheet with notes, and what they describe. There's no origin if the picks are too few.
@@ -12,21 +12,59 @@ pub data Noted { text: Text, picks: List<Pick>, origin: Origin? }
 // Locates the sheet's picks, and replaces our comments with the notes for that origin.
 // `earlier` is the last origin that was shown.
 pub fn add(text: Str, network: Network, earlier: Origin? = none) -> Noted {
+  spec typed = sheet.typed_lines(text, :review)
+  spec read = typed.map(line => picks.read_line(line))
+  claim result.picks == sheet.picks_in(read)
+  claim identical(result.origin, changes.origin_of(network, result.picks))
+  claim result.text == sheet.join_lines(with_notes(network, result.origin, earlier, typed, read))
+
   texts = sheet.typed_lines(text, :review)
   lines = texts.map(line => picks.read_line(line))
   picked = sheet.picks_in(lines)
   origin = changes.origin_of(network, picked)
-  noted: List<Text> = match origin {
-    some(found) => origin_notes(network, found, picked, earlier)
-      + with_pick_notes(texts, readings(network, found, lines))
-      + missing_picks(network, found, picked).map(missing => missing.note())
-    none => [note("too few picks to locate")] + texts
-  }
-
+  noted = with_notes(network, origin, earlier, texts, lines)
   Noted { text: sheet.join_lines(noted), picks: picked, origin }
 }
 
+// `lines` is what each of the `texts` reads as.
+fn with_notes(
+  network: Network,
+  origin: Origin?,
+  earlier: Origin?,
+  texts: [Text],
+  lines: [Line],
+) -> List<Text> {
+  require texts.size == lines.size
+
+  // The analyst's lines stay in order, and all that comes above or below them is notes.
+  spec top = if origin is none { 1 } else if earlier is none { 2 } else { 3 }
+  claim result.size >= top + texts.size
+  claim every at, line in result {
+    if at < top or at >= top + texts.size { line.starts_with(note_marker) }
+  }
+
+  // Just the picks on listed channels gain a note, which begins with their residual at this origin.
+  claim every at, text in texts {
+    if origin is some(found) and lines[at] is :pick(pick) and network.stations.lists(pick.id) {
+      result[top + at].starts_with(
+        "{text}  {note_marker} {report.signed(network.residual(found, pick))} s,"
+      )
+    } else {
+      result[top + at] == text
+    }
+  }
+
+  located = origin else return [note("too few picks to locate")] + texts
+  picked = sheet.picks_in(lines)
+  origin_notes(network, located, picked, earlier)
+    + with_pick_notes(texts, readings(network, located, lines))
+    + missing_picks(network, located, picked).map(missing => missing.note())
+}
+
 fn origin_notes(network: Network, origin: Origin, picked: [Pick], earlier: Origin?) -> List<Text> {
+  claim result.size == if earlier is none { 2 } else { 3 }
+  claim every line in result { line.starts_with(note_marker) }
+
   used = picked.filter(pick => pick.weight > 0 and network.stations.lists(pick.id))
   gap = widest_gap(
     used.map(pick => origin.place.azimuth_to(network.stations.sensor(pick.id).place))
@@ -86,6 +124,13 @@ fn misfit(reading: Reading?) -> i128 {
 }
 
 fn find_worst(found: [Reading?]) -> Int? {
+  claim match result {
+    some(at) => misfit(found[at]) > 0
+      and every other in found { misfit(other) <= misfit(found[at]) }
+      and every other in found[..at] { misfit(other) < misfit(found[at]) }
+    none => every other in found { misfit(other) <= 0 }
+  }
+
   at = try found.find_max_by(reading => misfit(reading))
   if misfit(found[at]) > 0 { at } else { none }
 }
