@@ -22,7 +22,7 @@
 - An event's file with a malformed or repeated line is a bad input, and the editor doesn't open.
 - A refusal's comment runs from `# REFUSED:` to the next `#`, or to the line's end if that was deleted. It's rewritten each time, so a change inside it counts as no change. What's typed after it is kept, as a comment.
 - Comments in the event's file aren't copied to the sheet, and those in the sheet aren't copied to `--out`.
-- `--out` replaces a file that's there, but is refused if it's one of the inputs. It can't be a named pipe. If it can't be saved, the report is still printed.
+- The corrected picks are saved only if `--out` is given. It replaces a file that's there, but is refused if it's one of the inputs. It can't be a named pipe. If it can't be saved, the report is still printed.
 - The editor draws on the terminal, if there is one, even when the report is redirected. It reads the tool's standard input, so that a script can drive it.
 - The fit minimizes the sum of weight × residual². One phase on two channels of a station is two picks in the fit, but one arrival toward the four that are needed.
 - If two sources fit equally well, as often happens with just four arrivals, the origin is the one nearer to the first station to record the event. The report doesn't mention the other.
@@ -40,4 +40,5 @@ With `--review` or `--show`:
 - A listed station within 150 km gets a note for each phase that has no line there, on any channel and at any weight. Its first row gives its place and elevation. The order is nearest first, then by code, then P before S. The limit and the order use distances before they're rounded.
 - `moved` includes depth, and compares with the last origin that was shown, even if refusals came between.
 - A review ends when a sheet that showed an origin is accepted with the same picks, in any order and with any comments. A mended sheet always reopens, even with the picks that were last shown.
+- If the editor fails and leaves an empty file, a review's draft is the sheet that it reopened with.
 - A review's sheet that's saved with CR alone between its lines reads as one comment. That ends the review with a draft, and doesn't count as deleting every pick.
