@@ -160,6 +160,8 @@ fn run(options: Options) {
   event = read_event(options.event)
   network = read_network(options)
   refuse_input_as_out(options)
+
+  // The claims on the editor and on the save both rest on this.
   prove if options.out is some(out) { is_no_input(out.path(), options) }
 
   mode: sheet.Mode = if options.review { :review } else { :single }
