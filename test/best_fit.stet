@@ -50,16 +50,22 @@ fn fault_in(kind: Kind, seed: Int) -> Text? {
 
 fn is_near(a: F64, b: F64, tolerance: F64) -> Bool { (a - b).abs() <= tolerance }
 
+// The hard events, and `count` of each kind, but ten times as many sparse ones.
+fn usual_events(count: Int) -> List<(Kind, Int)> {
+  hard_events
+    + Kind.all.flat_map(kind => events(kind, 0, if kind == :sparse { 10 * count } else { count }))
+}
+
 fn main() -> u8 {
   chosen = match Env.args() {
-    [] => hard_events
-      + Kind.all.flat_map(kind => events(kind, 0, if kind == :sparse { 1000 } else { 100 }))
+    [] => usual_events(30)
+    ["all"] => usual_events(100)
     [kind, first, count] => events(
       Kind.from_name(kind) else panic("KIND is one of made_up.Kind"),
       first.to_int() else panic("FIRST is a number"),
       count.to_int() else panic("COUNT is a number"),
     )
-    else => panic("expected no arguments, or KIND, FIRST and COUNT")
+    else => panic("expected no arguments, all, or KIND, FIRST and COUNT")
   }
 
   faults = cores.map(chosen, ((kind, seed)) => fault_in(kind, seed))
