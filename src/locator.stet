@@ -4,7 +4,7 @@ import math { tau }
 import vectors { Vec3, vec3 }
 import extra/dual { Dual, Elementary }
 import ./earth { Place }
-import ./picks { Phase, Pick, in_time_order }
+import ./picks { HeldKm, Phase, Pick, in_time_order }
 import ./stations { Sensor, Stations }
 import ./velocity { max_depth_km }
 
@@ -16,6 +16,7 @@ pub data Origin {
   depth_km: F64,
   rms_seconds: F64,  // weighted
   nearest_km: F64,   // from the epicenter to the nearest station that has a weight
+  is_held: Bool,     // whether the depth is one that the analyst gave
 }
 
 // A residual is rounded once, to the millisecond, so that sums of printed residuals are exact.
@@ -46,20 +47,22 @@ pub fn Network.expected(self, origin: Origin, phase: Phase, sensor: Sensor) -> M
   origin.time + (Duration.from_float_seconds(seconds) else panic("times and speeds have ranges"))
 }
 
-// The answer depends only on which picks there are, and not on their order or on any earlier
-// origin.
-pub fn Network.locate(self, picks: [Pick]) -> Origin {
+// Given a depth, it finds the best fit there. The answer depends only on that and on which picks
+// there are, and not on their order or on any earlier origin.
+pub fn Network.locate(self, picks: [Pick], depth: HeldKm? = none) -> Origin {
   require is_locatable(picks)
+  require if depth is some(km) { @model.can_hold(km) }
 
-  @best_fit(in_time_order(picks).filter(pick => pick.weight > 0))
+  @best_fit(in_time_order(picks).filter(pick => pick.weight > 0), depth)
 }
 
-fn Network.best_fit(self, used: [Pick]) -> Origin {
+fn Network.best_fit(self, used: [Pick], depth: HeldKm?) -> Origin {
   first = used[0]
   fit = Fit {
     model: @model,
     arrivals: used.map(pick => @arrival(pick, first.time)),
     first_station: @stations.sensor(first.id).place,
+    held_km: depth.map(km => F64(km)),
   }
 
   best = fit.search()
@@ -73,6 +76,7 @@ fn Network.best_fit(self, used: [Pick]) -> Origin {
     depth_km: best.depth_km,
     rms_seconds: best.misfit.sqrt(),
     nearest_km: distances.min() else panic("there are arrivals"),
+    is_held: depth is not none,
   }
 }
 
@@ -101,8 +105,13 @@ fn Arrival.delay<T: Elementary>(
   @seconds - model.travel_time(@phase, frame.distance(north, east, @point), depth, @depth_km)
 }
 
-// `first_station` is the first to record the event.
-type Fit { model: read velocity.Model, arrivals: List<Arrival>, first_station: Place }
+// `first_station` is the first to record the event. With `held_km`, every trial is at that depth.
+type Fit {
+  model: read velocity.Model,
+  arrivals: List<Arrival>,
+  first_station: Place,
+  held_km: F64?,
+}
 
 // A source, with the origin time that suits it best and the weighted mean of its squared residuals.
 // `normal` and `downhill` are its normal equations, for a step in km north, east and down.
@@ -118,9 +127,14 @@ type Trial {
 // The best origin time is the weighted mean of the delays, which leaves three unknowns to solve
 // for.
 fn Fit.trial(self, place: Place, wanted_depth_km: F64) -> Trial {
-  depth_km = wanted_depth_km.clamp(@model.top_km, max_depth_km)  // A source can't be in the air.
+  // A source can't be in the air.
+  depth_km = @held_km else wanted_depth_km.clamp(@model.top_km, max_depth_km)
   frame = place.frame()
-  source = Dual.variables([0.0, 0.0, depth_km])
+  var source = Dual.variables([0.0, 0.0, depth_km])
+
+  // A held depth has no slope, so every step is the best one for the epicenter alone.
+  if @held_km is not none { source[2] = Dual<F64, 3>(depth_km) }
+
   delays = @arrivals.map(arrival => arrival.delay(@model, frame, source))
   total_weight = @arrivals.sum(arrival => arrival.weight)
 
@@ -320,13 +334,16 @@ const same_depth_km = 0.005
 
 // The misfit has false minima: on the wrong side of a row of stations, far outside a small network,
 // and at depths where a first arrival changes from one ray to another. So this scatters starts
-// around the first station and around the best of those, and then tries many depths below that.
+// around the first station and around the best of those, and then tries many depths below that,
+// unless the depth is held.
 fn Fit.search(self) -> Trial {
   frame = @first_station.frame()
   radius = @arrivals.sum(arrival => frame.distance(0.0, 0.0, arrival.point)) / F64(@arrivals.size)
 
   var best = @scatter(@first_station, radius)
   best = @better(best, @scatter(best.place, radius))
+  if @held_km is not none { return @slide(best) }
+
   for below_top in start_depths {
     best = @better(best, @slide(@settle(best.place, @model.top_km + below_top)))
   }

@@ -66,6 +66,30 @@ test "with noisy picks, neither the true source nor a nearby one fits better" (
   expect_best_fit(picks, place, depth_km)
 }
 
+test "held at the true depth, exact picks give back their epicenter" (
+  north: OffsetKm,
+  east: OffsetKm,
+  depth: HalfKm,
+) {
+  (place, held) = (epicenter.moved(F64(north), F64(east)), HeldKm.units(depth * 50))
+  picks = exact_picks(place, F64(held))
+  origin = network().locate(picks, held)
+  expect picks.all(one => network().residual(origin, one) == 0)
+  expect km_between(origin.place, place) < 0.01
+}
+
+test "held at a limit, an interface or a sensor's depth, no nearby epicenter fits better" {
+  held: HeldKm = each(0, 0.15, 3, 4.3, 32, 800)
+  (sample, picks, depth_km) = (network(), event(), F64(held))
+  origin = sample.locate(picks, held)
+  expect origin.is_held and origin.depth_km == depth_km
+  expect (origin.rms_seconds - rms_at(sample, picks, origin.place, depth_km)).abs() < 1e-9
+  for km in [-1.0, -0.01, 0.01, 1.0] {
+    expect origin.rms_seconds <= rms_at(sample, picks, origin.place.moved(km, 0.0), depth_km)
+    expect origin.rms_seconds <= rms_at(sample, picks, origin.place.moved(0.0, km), depth_km)
+  }
+}
+
 test "a false minimum 1 km from the best depth is left behind" {
   place = epicenter.moved(17.0, 17.0)
   var picks = exact_picks(place, 0.5)
@@ -272,7 +296,7 @@ test "any geometry, times and model give an origin on Earth, and residuals" (
 
   layers = each("-15,0.02,0.01\n0,20,19\n1,3,1", "800,6,3")
   odd = Network { stations: stations.read(list), model: velocity.read("top_km,vp,vs\n{layers}") }
-  origin = odd.locate(picks)
+  origin = odd.locate(picks, each(none, some(800)))
   expect origin.place.latitude.abs() <= 90.0 and origin.place.longitude.abs() <= 180.0
   expect odd.model.top_km <= origin.depth_km <= 800.0
 

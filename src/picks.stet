@@ -11,6 +11,9 @@ pub type Weight = Thousandths where 0 <= it <= 1
 
 pub type Thousandths = Decimal(3)
 
+// A depth that the analyst holds, in km below sea level.
+pub type HeldKm = Decimal(2)
+
 pub table Phase | letter: Str {
   p             | "P"
   s             | "S"

@@ -51,9 +51,13 @@ pub fn rounded_time(moment: Moment) -> Text { time.format_ms((moment + 500us).ro
 pub fn marks(origin: Origin, model: velocity.Model) -> List<Text> {
   var found = List<Text>()
 
-  // Such a depth is where the search had to stop, and not one that the picks chose.
-  if origin.depth_km - model.top_km < held_km { found.push("depth held at the model's top") }
-  if velocity.max_depth_km - origin.depth_km < held_km { found.push("depth held at its limit") }
+  if origin.is_held {
+    found.push("depth held as asked")
+  } else {
+    // Such a depth is where the search had to stop, and not one that the picks chose.
+    if origin.depth_km - model.top_km < held_km { found.push("depth held at the model's top") }
+    if velocity.max_depth_km - origin.depth_km < held_km { found.push("depth held at its limit") }
+  }
 
   if origin.nearest_km > velocity.local_km {
     found.push("doubtful: {origin.nearest_km.to_fixed(0)} km from the nearest station")

@@ -13,6 +13,7 @@ test "the layout, with each kind of edit" {
     depth_km: 7.5,
     rms_seconds: 0.02,
     nearest_km: 11.0,
+    is_held: false,
   }
 
   moved = pick("ALD", "HHN", :s, 4100, weight: 0.5)
@@ -72,9 +73,26 @@ test "so is one that only rounds to a limit" {
     depth_km,
     rms_seconds: 0.0,
     nearest_km: 11.0,
+    is_held: false,
   }
 
   expect origin_cells("new", origin, network().model).last() == last_cell
+}
+
+test "a depth that was asked for has its own mark, in place of those two" {
+  sample = network()
+  origin = sample.locate(event(), each(0, 7.5, 800))
+  expect marks(Origin { ..origin, nearest_km: 11.0 }, sample.model) == ["depth held as asked"]
+  expect marks(Origin { ..origin, nearest_km: 151.0 }, sample.model)
+    == ["depth held as asked", "doubtful: 151 km from the nearest station"]
+}
+
+test "every depth that can be held is printed as it was given" {
+  origin = network().locate(event(), 5)
+  for hundredths in -1500..=80_000 {
+    depth = picks.HeldKm.units(hundredths)
+    expect figures(Origin { ..origin, depth_km: F64(depth) }).depth == "{depth}"
+  }
 }
 
 test "an origin that a mistyped hour throws far from the network is marked" {
@@ -115,6 +133,7 @@ test "a coordinate that rounds to 0 has no sign" {
     depth_km: -0.001,
     rms_seconds: 0.0,
     nearest_km: 11.0,
+    is_held: false,
   }
 
   expect origin_cells("new", origin, network().model)[2..5] == ["0.0000", "0.0000", "0.00"]

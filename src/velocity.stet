@@ -1,7 +1,7 @@
 // A model of flat layers, and the time that the first P or S takes to cross it.
 import csv
 import extra/dual { Elementary }
-import ./picks { Phase }
+import ./picks { HeldKm, Phase }
 import ./tables { BadTable }
 
 // No earthquake has been found deeper than this.
@@ -43,6 +43,8 @@ pub fn read(text: Str) -> Model {
 
   Model { top_km: first.top_km, p: stack(rows, row => row.vp), s: stack(rows, row => row.vs) }
 }
+
+pub fn Model.can_hold(self, depth: HeldKm) -> Bool { @top_km <= F64(depth) <= max_depth_km }
 
 // The depths at which one layer gives way to the next.
 pub fn Model.interfaces(self) -> List<F64> { @p.layers[1..].map(layer => layer.top) }

@@ -96,3 +96,13 @@ test "the derivatives match differences" (
   expect is_near(time.d[0], (farther - time.v) / step, 1e-5)
   expect is_near(time.d[1], (deeper - time.v) / step, 1e-5)
 }
+
+// The top is read as a float and a held depth as a decimal, and the two have to agree.
+test "a depth can be held from exactly the model's top to 800 km" {
+  for hundredths in -1500..=1500 {
+    top = HeldKm.units(hundredths)
+    model = read("top_km,vp,vs\n{top},6,3")
+    expect model.can_hold(top) and not model.can_hold(top - 0.01)
+    expect model.can_hold(800) and not model.can_hold(800.01)
+  }
+}
