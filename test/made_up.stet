@@ -3,12 +3,19 @@ import math { tau }
 import random { Rng }
 import /src/earth { Place }
 import /src/locator { Network }
-import /src/picks { Code, Phase, Pick, PickId, Weight }
+import /src/picks { Code, HeldKm, Phase, Pick, PickId, Weight }
 import /src/stations { Sensor, Stations }
 import /src/velocity
 
-// `place` and `depth_km` are the true source, whose time is the epoch.
-pub data Event { network: Network, picks: List<Pick>, place: Place, depth_km: F64, radius_km: F64 }
+// `place` and `depth_km` are the true source, whose time is the epoch. `held` is a depth to hold.
+pub data Event {
+  network: Network,
+  picks: List<Pick>,
+  place: Place,
+  depth_km: F64,
+  radius_km: F64,
+  held: HeldKm? = none,
+}
 
 // Each kind but the first adds something that gives the misfit more false minima.
 pub type Kind =
@@ -35,6 +42,22 @@ pub fn event(kind: Kind, seed: Int) -> Event {
 
     return made
   }
+}
+
+// The same event, with its depth held: near the true one, at the model's top or an interface, or
+// at any other.
+pub fn held_event(kind: Kind, seed: Int) -> Event {
+  made = event(kind, seed)
+  top_km = made.network.model.top_km
+  edges = [top_km] + made.network.model.interfaces()
+  var rng = random.new(-1 - seed)
+  km = match rng.below(3) {
+    0 => top_km + (made.depth_km - top_km) * any_scale(edit rng, 0.5, 2.0)
+    1 => edges[rng.below(edges.size)]
+    else => top_km + any_scale(edit rng, 0.1, 800.0)
+  }
+
+  Event { ..made, held: HeldKm.from_float(km, :half_even) else panic("it's finite") }
 }
 
 fn mispick(edit rng: Rng, edit picks: [Pick], max_ms: Int) {

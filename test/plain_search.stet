@@ -51,7 +51,8 @@ type Corner { at: Vec3<F64>, source: Source }
 fn corner(event: Event, start: Place, at: Vec3<F64>) -> Corner {
   // A depth above the model's top is reflected, so that the simplex doesn't flatten against it.
   top_km = event.network.model.top_km
-  depth_km = min(top_km + (at.z - top_km).abs(), 800.0)
+  free_km = min(top_km + (at.z - top_km).abs(), 800.0)
+  depth_km = if event.held is some(held) { F64(held) } else { free_km }
   Corner { at, source: source_at(event, start.moved(at.x, at.y), depth_km) }
 }
 
