@@ -342,7 +342,7 @@ fn Fit.search(self) -> Trial {
 
   var best = @scatter(@first_station, radius)
   best = @better(best, @scatter(best.place, radius))
-  if @held_km is not none { return @slide(best) }
+  if @held_km is not none { return @search_held(best, radius) }
 
   for below_top in start_depths {
     best = @better(best, @slide(@settle(best.place, @model.top_km + below_top)))
@@ -359,6 +359,20 @@ fn Fit.search(self) -> Trial {
   }
 
   @slide(best)
+}
+
+// As multiples of the network's radius.
+const held_scatter_scales = [16.0, 4.0]
+
+// With no other depth to come from, a narrow minimum where head waves overtake the direct rays is
+// easily missed. That can be far outside a small network, so this scatters more widely.
+fn Fit.search_held(self, start: Trial, radius_km: F64) -> Trial {
+  var best = start
+  for scale in held_scatter_scales {
+    best = @better(best, @scatter(@first_station, scale * radius_km))
+  }
+
+  @slide(@better(best, @scatter(best.place, radius_km)))
 }
 
 fn Fit.better(self, best: Trial, other: Trial) -> Trial {

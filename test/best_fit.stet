@@ -19,6 +19,11 @@ const hard_events: List<Case> = [
   Case { kind: :blunder, seed: 2915 },
   Case { kind: :blunder, seed: 2948 },
   Case { kind: :blunder, seed: 3473 },
+  Case { kind: :sparse, seed: 3_007_548, is_held: true },
+  Case { kind: :row, seed: 2_001_280, is_held: true },
+  Case { kind: :blunder, seed: 2_001_280, is_held: true },
+  Case { kind: :blunder, seed: 2_002_702, is_held: true },
+  Case { kind: :outside, seed: 2_001_280, is_held: true },
 ]
 
 fn events(kind: Kind, first: Int, count: Int, is_held: Bool) -> List<Case> {
