@@ -1,6 +1,6 @@
 // Locates an event before and after an edit, and sets each pick's two residuals side by side.
 import ./locator { Network, Origin, Seconds }
-import ./picks { Pick, has_distinct_ids, in_time_order }
+import ./picks { Event, Pick, has_distinct_ids, in_time_order }
 import ./sheet
 
 // The old origin is none if the event had too few picks to locate.
@@ -20,27 +20,29 @@ pub fn Row.change(self) -> Seconds? {
 }
 
 // The rows are the edited picks in the sheet's order, and then those that were dropped.
-pub fn compare(network: Network, event: [Pick], edited: [Pick]) -> Comparison {
-  proved require sheet.is_sound(edited, network.stations)
+pub fn compare(network: Network, event: Event, edited: Event) -> Comparison {
+  proved require sheet.is_sound(edited.picks, network.stations)
 
-  // The new origin is located from the edited picks. The old one is located from the event's picks
-  // on listed channels, and is missing only if those are too few.
-  claim identical(result.new_origin, network.locate(edited))
-  spec listed = event.filter(pick => sheet.is_listed(pick, network.stations))
+  // The new origin is located from the edited picks and depth. The old one is located from the
+  // event's depth and its picks on listed channels, and is missing only if those are too few.
+  claim identical(result.new_origin, network.locate(edited.picks, edited.depth))
+  spec listed = event.picks.filter(pick => sheet.is_listed(pick, network.stations))
   claim (result.old_origin is not none) == locator.is_locatable(listed)
-  claim if result.old_origin is some(origin) { identical(origin, network.locate(listed)) }
+  claim if result.old_origin is some(origin) {
+    identical(origin, network.locate(listed, event.depth))
+  }
 
   // Each edited pick has a row, with its residual at the new origin. If the event had that pick,
   // the old residual is that of the event's version, at the old origin.
-  claim result.rows.size >= edited.size
-  claim every at, pick in edited {
+  claim result.rows.size >= edited.picks.size
+  claim every at, pick in edited.picks {
     result.rows[at].pick == pick
       and result.rows[at].new_residual == network.residual(result.new_origin, pick)
   }
 
-  claim every at, pick in edited {
+  claim every at, pick in edited.picks {
     match result.rows[at].history {
-      :kept(was) => event.has(was)
+      :kept(was) => event.picks.has(was)
         and was.id == pick.id
         and if result.old_origin is some(origin) {
           result.rows[at].old_residual == network.residual(origin, was)
@@ -48,17 +50,17 @@ pub fn compare(network: Network, event: [Pick], edited: [Pick]) -> Comparison {
           result.rows[at].old_residual is none
         }
       :added => result.rows[at].old_residual is none
-        and every other in event { other.id != pick.id }
+        and every other in event.picks { other.id != pick.id }
       :dropped => false
     }
   }
 
   // The other rows are the event's picks that the sheet no longer has, each once and in order. They
   // have no new residual, and an old one if there's an old origin and their channel is listed.
-  spec gone = event.filter(pick => every other in edited { other.id != pick.id })
-  claim result.rows.size == edited.size + gone.size
+  spec gone = event.picks.filter(pick => every other in edited.picks { other.id != pick.id })
+  claim result.rows.size == edited.picks.size + gone.size
   claim every at, pick in gone {
-    row = result.rows[edited.size + at]
+    row = result.rows[edited.picks.size + at]
     row.pick == pick
       and row.history == :dropped
       and row.new_residual is none
@@ -74,21 +76,21 @@ pub fn compare(network: Network, event: [Pick], edited: [Pick]) -> Comparison {
     result.old_origin is some(origin) and identical(origin, result.new_origin)
   }
 
-  claim if edited == event and has_distinct_ids(event) {
+  claim if edited == event and has_distinct_ids(event.picks) {
     every row in result.rows {
       row.new_residual is not none and row.old_residual == row.new_residual
     }
   }
 
   prove if edited == event {
-    event.filter(pick => network.stations.lists(pick.id)) == edited
+    event.picks.filter(pick => network.stations.lists(pick.id)) == edited.picks
   }
 
   old_origin = origin_of(network, event)
-  new_origin = network.locate(edited)
+  new_origin = network.locate(edited.picks, edited.depth)
 
-  kept_or_added = edited.map(pick => {
-    was = event.first_where(other => other.id == pick.id)
+  kept_or_added = edited.picks.map(pick => {
+    was = event.picks.first_where(other => other.id == pick.id)
     Row {
       pick,
       history: if was is some(earlier) { :kept(earlier) } else { :added },
@@ -101,10 +103,10 @@ pub fn compare(network: Network, event: [Pick], edited: [Pick]) -> Comparison {
     }
   })
 
-  left_out = event.filter(pick => not edited.any(other => other.id == pick.id))
+  left_out = event.picks.filter(pick => not edited.picks.any(other => other.id == pick.id))
   prove left_out == gone
   prove if edited == event { left_out.is_empty() } by {
-    prove every pick in event { edited.any(other => other.id == pick.id) }
+    prove every pick in event.picks { edited.picks.any(other => other.id == pick.id) }
   }
 
   dropped = left_out.map(pick => Row {
@@ -114,8 +116,8 @@ pub fn compare(network: Network, event: [Pick], edited: [Pick]) -> Comparison {
     new_residual: none,
   })
 
-  prove if edited == event and has_distinct_ids(event) {
-    every at, pick in edited { kept_or_added[at].history == :kept(pick) }
+  prove if edited == event and has_distinct_ids(event.picks) {
+    every at, pick in edited.picks { kept_or_added[at].history == :kept(pick) }
   }
 
   Comparison { old_origin, new_origin, rows: kept_or_added + dropped }
@@ -123,24 +125,26 @@ pub fn compare(network: Network, event: [Pick], edited: [Pick]) -> Comparison {
 
 // Locates the picks on listed channels, unless they're too few. An event may have the very mistakes
 // that the analyst came to mend, such as an unlisted channel.
-pub fn origin_of(network: Network, picks: [Pick]) -> Origin? {
-  spec listed = picks.filter(pick => sheet.is_listed(pick, network.stations))
+pub fn origin_of(network: Network, event: Event) -> Origin? {
+  spec listed = event.picks.filter(pick => sheet.is_listed(pick, network.stations))
   claim (result is not none) == locator.is_locatable(listed)
-  claim if result is some(origin) { identical(origin, network.locate(listed)) }
+  claim if result is some(origin) { identical(origin, network.locate(listed, event.depth)) }
 
-  placed = picks.filter(pick => network.stations.lists(pick.id))
-  if locator.is_locatable(placed) { network.locate(placed) } else { none }
+  placed = event.picks.filter(pick => network.stations.lists(pick.id))
+  if locator.is_locatable(placed) { network.locate(placed, event.depth) } else { none }
 }
 
-// The origin of a sound sheet is that of any other with the same picks.
-pub proof fn order_is_ignored(network: Network, other: [Pick], edited: [Pick]) {
-  require sheet.is_sound(edited, network.stations), in_time_order(edited) == in_time_order(other)
-  claim if origin_of(network, other) is some(origin) and locator.is_locatable(edited) {
-    identical(origin, network.locate(edited))
+// The origin of a sound sheet is that of any other with the same picks and depth.
+pub proof fn order_is_ignored(network: Network, other: Event, edited: Event) {
+  require sheet.is_sound(edited.picks, network.stations),
+    in_time_order(edited.picks) == in_time_order(other.picks)
+  require edited.depth == other.depth
+  claim if origin_of(network, other) is some(origin) and locator.is_locatable(edited.picks) {
+    identical(origin, network.locate(edited.picks, edited.depth))
   }
 
-  prove every pick in other { edited.has(pick) }
-  prove other.filter(pick => sheet.is_listed(pick, network.stations)) == other
+  prove every pick in other.picks { edited.picks.has(pick) }
+  prove other.picks.filter(pick => sheet.is_listed(pick, network.stations)) == other.picks
 }
 
 fn old_residual(network: Network, origin: Origin?, pick: Pick) -> Seconds? {

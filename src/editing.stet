@@ -7,7 +7,7 @@ import user
 import ./changes
 import ./locator { Network }
 import ./notes { Noted }
-import ./picks { Pick, in_time_order }
+import ./picks { Event, in_time_order }
 import ./sheet { Mode }
 
 pub type Reason =
@@ -24,12 +24,12 @@ pub type Draft = saved(Path) | unsaved(Text)
 
 pub data GaveUp { reason: Reason, draft: Draft? = none }
 
-// Returns the picks of the first sheet that's accepted, or in a review, of the one that ends it.
-pub fn edit_picks(event: [Pick], network: Network, mode: Mode) -> List<Pick> fails GaveUp {
+// Returns what's in the first sheet that's accepted, or in a review, in the one that ends it.
+pub fn edit_picks(event: Event, network: Network, mode: Mode) -> Event fails GaveUp {
   spec stations = network.stations
-  claim if succeeds { sheet.is_sound(result, stations) }
+  claim if succeeds { sheet.is_sound(result.picks, stations) }
 
-  // It succeeds just when the last sheet that was saved is accepted, and with that sheet's picks.
+  // It succeeds just when the last sheet that was saved is accepted, and with what's in that sheet.
   claim succeeds
     == (last user.any_editor returned :saved(text)
       and sheet.judge(text, stations, mode) is :accepted(_))
@@ -70,14 +70,16 @@ pub fn edit_picks(event: [Pick], network: Network, mode: Mode) -> List<Pick> fai
       }
   }
 
-  // A review ends on the picks that its last sheet opened with, and on the origin that it showed.
+  // A review ends on the picks and the depth that its last sheet opened with, and on the origin
+  // that it showed.
   claim if succeeds and mode == :review {
     last user.any_editor(opened, _, _) returned _
       and last notes.add returned shown
       and opened == shown.text
-      and is_permutation(result, shown.picks)
+      and is_permutation(result.picks, shown.event.picks)
+      and result.depth == shown.event.depth
       and shown.origin is some(origin)
-      and identical(origin, network.locate(result))
+      and identical(origin, network.locate(result.picks, result.depth))
   }
 
   // A refused sheet is reopened, unless it would be the very one that was just closed.
@@ -127,7 +129,7 @@ pub fn edit_picks(event: [Pick], network: Network, mode: Mode) -> List<Pick> fai
     invariant if noted is some(latest) {
       last notes.add returned made
         and identical(made, latest)
-        and identical(latest.origin, changes.origin_of(network, latest.picks))
+        and identical(latest.origin, changes.origin_of(network, latest.event))
     }
 
     edited = open_editor(shown) catch e {
@@ -140,7 +142,7 @@ pub fn edit_picks(event: [Pick], network: Network, mode: Mode) -> List<Pick> fai
       :accepted(accepted) => {
         latest = noted else return accepted
         if ends_review(latest, shown, accepted) {
-          proof changes.order_is_ignored(network, latest.picks, accepted)
+          proof changes.order_is_ignored(network, latest.event, accepted)
           return accepted
         }
 
@@ -182,13 +184,14 @@ spec fn has_fresh_notes(opened: Str, text: Str) -> Bool {
   last notes.add(given, _, _) returned noted and given == text and opened == noted.text
 }
 
-// Whether the sheet that was opened showed an origin, and came back with the same picks.
-fn ends_review(latest: Noted, opened: Str, accepted: [Pick]) -> Bool {
-  claim if result { is_permutation(accepted, latest.picks) }
+// Whether the sheet that was opened showed an origin, and came back with the same picks and depth.
+fn ends_review(latest: Noted, opened: Str, accepted: Event) -> Bool {
+  claim if result { is_permutation(accepted.picks, latest.event.picks) }
 
   opened == latest.text
     and latest.origin is not none
-    and in_time_order(accepted) == in_time_order(latest.picks)
+    and in_time_order(accepted.picks) == in_time_order(latest.event.picks)
+    and accepted.depth == latest.event.depth
 }
 
 // An editor that dies while it saves can leave an empty file, which mustn't take the place of a

@@ -121,7 +121,7 @@ fn sparse_event(layers: Str, arrivals: Str) -> (Network, List<Pick>) {
   }
 
   model = velocity.read("top_km,vp,vs\n{layers}")
-  (Network { stations: stations.read(list), model }, read_event(event_text))
+  (Network { stations: stations.read(list), model }, read_event(event_text).picks)
 }
 
 // Expects the origin to be near a source that a longer search found, and to fit as well.

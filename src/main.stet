@@ -8,7 +8,7 @@ import ./changes
 import ./editing { Draft, GaveUp }
 import ./locator { Network }
 import ./notes
-import ./picks { Pick }
+import ./picks { Event }
 import ./report
 import ./sheet
 import ./stations
@@ -57,7 +57,7 @@ fn read_text(file: cli.File) -> Text {
   io.read_text(file.path()) catch e { fail Stop { exit: :bad_setup, message: e.unquoted() } }
 }
 
-fn read_event(file: cli.File) -> List<Pick> {
+fn read_event(file: cli.File) -> Event {
   text = read_text(file)
   picks.read_event(text) catch e { fail bad_input(file, "line {e.line_number}: {e.message}") }
 }

@@ -1,29 +1,29 @@
 // The notes that show, in the sheet itself, how well its picks fit their origin.
 import ./changes
 import ./locator { Network, Origin, Seconds }
-import ./picks { Code, Line, Phase, Pick }
+import ./picks { Code, Event, Line, Phase, Pick }
 import ./report
 import ./sheet { note, note_marker }
 import ./velocity { local_km }
 
 // A sheet with notes, and what they describe. There's no origin if the picks are too few.
-pub data Noted { text: Text, picks: List<Pick>, origin: Origin? }
+pub data Noted { text: Text, event: Event, origin: Origin? }
 
 // Locates the sheet's picks, and replaces our comments with the notes for that origin.
 // `earlier` is the last origin that was shown.
 pub fn add(text: Str, network: Network, earlier: Origin? = none) -> Noted {
   spec typed = sheet.typed_lines(text, :review)
   spec read = typed.map(line => picks.read_line(line))
-  claim result.picks == sheet.picks_in(read)
-  claim identical(result.origin, changes.origin_of(network, result.picks))
+  claim result.event == sheet.event_in(read)
+  claim identical(result.origin, changes.origin_of(network, result.event))
   claim result.text == sheet.join_lines(with_notes(network, result.origin, earlier, typed, read))
 
   texts = sheet.typed_lines(text, :review)
   lines = texts.map(line => picks.read_line(line))
-  picked = sheet.picks_in(lines)
-  origin = changes.origin_of(network, picked)
+  event = sheet.event_in(lines)
+  origin = changes.origin_of(network, event)
   noted = with_notes(network, origin, earlier, texts, lines)
-  Noted { text: sheet.join_lines(noted), picks: picked, origin }
+  Noted { text: sheet.join_lines(noted), event, origin }
 }
 
 // `lines` is what each of the `texts` reads as.

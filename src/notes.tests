@@ -169,7 +169,8 @@ test "the worst is the first on a tie, and there's none if all fit" {
 test "a pick whose year is mistyped is the worst" {
   var mistyped = event()
   mistyped[3].time += 24h * 365 * each(1, 7000)
-  lines = add(sheet.write(mistyped), network()).text.lines().map(line => Text(line))
+  lines =
+    add(sheet.write(Event { picks: mistyped }), network()).text.lines().map(line => Text(line))
   expect lines.filter(line => line.contains("worst")).map(line => picks.read_line(line))
     == [Line.pick(mistyped[3])]
 }
@@ -196,7 +197,7 @@ test "a station is missed out to 150 km, before rounding" {
 test "a pick that's put back at its expected time fits" {
   all = event()
   at = each(0..all.size)
-  text = add(sheet.write(all[..at] + all[at + 1..]), network()).text
+  text = add(sheet.write(Event { picks: all[..at] + all[at + 1..] }), network()).text
   expect text.count("expected") == 1
   expect text.ends_with("expected {report.rounded_time(all[at].time)} #\n")
 }
@@ -228,7 +229,7 @@ test "clearing the notes gives back each line as it was typed" (endings: [Ending
   text = sheet.join_lines(typed)
   noted = add(text, network())
   expect sheet.join_lines(sheet.typed_lines(noted.text, :review)) == text
-  expect noted.picks == picks.read_event(noted.text) and noted.text.count(" km, az ") == 8
+  expect noted.event == picks.read_event(noted.text) and noted.text.count(" km, az ") == 8
 }
 
 type Second = Int where 0 <= it <= 2

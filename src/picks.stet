@@ -24,6 +24,9 @@ pub data PickId { station: Code, channel: Code, phase: Phase }
 
 pub data Pick { id: PickId, time: Moment, weight: Weight }
 
+// What an event's file or a sheet says. With no depth, the fit chooses one.
+pub data Event { picks: List<Pick>, depth: HeldKm? = none }
+
 pub table Malformed | message: Str {
   columns           | "expected a station, a channel, a phase, a time and a weight"
   code              | "a station's or a channel's code has to be ASCII"
@@ -86,8 +89,8 @@ pub fn in_time_order(picks: [Pick]) -> List<Pick> {
 }
 
 // Reads an event's file, in which no two picks may have the same id.
-pub fn read_event(text: Str) -> List<Pick> {
-  claim if succeeds { has_distinct_ids(result) }
+pub fn read_event(text: Str) -> Event {
+  claim if succeeds { has_distinct_ids(result.picks) }
 
   var picks = List<Pick>(), seen = Set<PickId>()
   for index, line in text.trim_prefix("\u{feff}").lines() {
@@ -108,7 +111,7 @@ pub fn read_event(text: Str) -> List<Pick> {
     }
   }
 
-  picks
+  Event { picks }
 }
 
 pub fn Pick.cells(self) -> List<Text> {
@@ -116,7 +119,7 @@ pub fn Pick.cells(self) -> List<Text> {
 }
 
 // Writes a heading and then a line for each pick, which `read_event` reads back.
-pub fn write(picks: [Pick]) -> Text {
+pub fn write(event: Event) -> Text {
   heading: List<Text> = ["# station", "channel", "phase", "time", "weight"]
-  unicode.format_table([heading] + picks.map(pick => pick.cells()), [])
+  unicode.format_table([heading] + event.picks.map(pick => pick.cells()), [])
 }

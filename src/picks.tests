@@ -31,7 +31,7 @@ test "a malformed line says which column is wrong" {
 
 test "an event's file is refused at its first bad line" {
   line = "ALD HHZ P 2027-01-07T08:15:03Z 1\r\n"
-  expect read_event("\u{feff}{line}").size == 1
+  expect read_event("\u{feff}{line}").picks.size == 1
   expect read_event("# event 7\n{line}oops") fails BadEvent { line_number: 3, .. }
   expect read_event("{line}{line}") fails BadEvent {
     line_number: 2,
@@ -50,7 +50,7 @@ test "picks that are written read back the same" (drawn: List<(Phase, Micros, We
     picks.push(Pick { id, time: arrival, weight })
   }
 
-  expect read_event(write(picks)) == picks
+  expect read_event(write(Event { picks })) == Event { picks }
 }
 
 // Two times could be put in the wrong order if either were read as another.

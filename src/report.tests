@@ -1,9 +1,12 @@
 import ./earth
-import ./picks { Pick }
+import ./picks { Event, Pick }
 import ./samples { epicenter, event, exact_picks, network, origin_time, pick }
 
 fn report_for(event: [Pick], edited: [Pick]) -> Text {
-  write(changes.compare(network(), event, edited), network().model)
+  write(
+    changes.compare(network(), Event { picks: event }, Event { picks: edited }),
+    network().model,
+  )
 }
 
 test "the layout, with each kind of edit" {

@@ -2,7 +2,7 @@
 // isn't.
 import time
 import ./locator { min_arrivals, min_stations }
-import ./picks { Line, Malformed, Pick, PickId }
+import ./picks { Event, Line, Malformed, Pick, PickId }
 import ./stations { Stations }
 
 const instructions = """
@@ -25,14 +25,14 @@ pub fn note(remark: Str) -> Text { "{note_marker} {remark} #" }
 pub type Mode = single | review
 
 pub type Verdict =
-  | accepted(List<Pick>)
+  | accepted(Event)
   | refused(Text)  // the sheet to reopen
   | emptied
 
 // What's wrong with one line.
 type Problem = malformed(Malformed) | unknown_channel(PickId) | before_p(Pick) | repeated
 
-pub fn write(event: [Pick]) -> Text { instructions + picks.write(event) }
+pub fn write(event: Event) -> Text { instructions + picks.write(event) }
 
 // No station's S comes before its P, and every channel is in the station list.
 pub spec fn is_sound(picks: [Pick], stations: Stations) -> Bool {
@@ -77,7 +77,7 @@ spec fn is_marked(reopened: [u8], texts: [Text], lines: [Line], stations: Statio
 }
 
 pub fn judge(text: Str, stations: Stations, mode: Mode) -> Verdict {
-  claim if result is :accepted(accepted) { is_sound(accepted, stations) }
+  claim if result is :accepted(accepted) { is_sound(accepted.picks, stations) }
 
   // It's refused if a line offends, and otherwise only for having too few picks.
   spec typed = typed_lines(text, mode)
@@ -88,7 +88,7 @@ pub fn judge(text: Str, stations: Stations, mode: Mode) -> Verdict {
   }
 
   claim if not is_faulty and locator.is_locatable(picks_in(read)) {
-    result == :accepted(picks_in(read))
+    result == :accepted(event_in(read))
   }
 
   claim (result == :emptied) == every line in read { line == :blank }
@@ -108,9 +108,9 @@ pub fn judge(text: Str, stations: Stations, mode: Mode) -> Verdict {
     return :refused(join_lines(with_comments(texts, problems, stations)))
   }
 
-  edited = picks_in(lines)
-  if edited.is_empty() { return :emptied }
-  if not locator.is_locatable(edited) {
+  edited = event_in(lines)
+  if edited.picks.is_empty() { return :emptied }
+  if not locator.is_locatable(edited.picks) {
     reason =
       "an origin needs {min_arrivals} arrivals with a weight above 0, at {min_stations} stations"
     return :refused("{refusal(reason)}\n{join_lines(texts)}")
@@ -118,6 +118,8 @@ pub fn judge(text: Str, stations: Stations, mode: Mode) -> Verdict {
 
   :accepted(edited)
 }
+
+pub fn event_in(lines: [Line]) -> Event { Event { picks: picks_in(lines) } }
 
 pub fn picks_in(lines: [Line]) -> List<Pick> {
   claim result.map(pick => Line.pick(pick)) == lines.filter(line => line is :pick(_))

@@ -13,7 +13,8 @@ const base = """
 fn verdict(text: Str, mode: Mode = :single) -> Verdict { judge(text, network().stations, mode) }
 
 test "a sheet that isn't edited gives back the event's picks" {
-  expect verdict(each("", "\u{feff}") + write(event())) == :accepted(event())
+  sample = Event { picks: event() }
+  expect verdict(each("", "\u{feff}") + write(sample)) == :accepted(sample)
 }
 
 // Up to a second after each of the sample's picks, so that no S comes before its P.
@@ -22,12 +23,12 @@ type LateMicros = Int where 0 <= it <= 1_000_000
 test "nor does a sheet change any time or weight, to the last digit" (
   drawn: [(LateMicros, picks.Weight); 12],
 ) {
-  var noisy = event()
+  var noisy = Event { picks: event() }
   for at, (micros, weight) in drawn {
-    noisy[at].time += 1us * micros
+    noisy.picks[at].time += 1us * micros
 
     // The first three stations keep enough weight to locate.
-    if at >= 6 { noisy[at].weight = weight }
+    if at >= 6 { noisy.picks[at].weight = weight }
   }
 
   expect verdict(write(noisy).replace("\n", each("\n", "\r\n"))) == :accepted(noisy)
@@ -104,7 +105,7 @@ test "just the offending lines get comments, and every line is kept" (entries: L
   })
 
   match verdict(base + entries.map(entry => entry.line()).join("\n")) {
-    :accepted(edited) => expect not offends.has(true) and edited.size == 4 + entries.size
+    :accepted(edited) => expect not offends.has(true) and edited.picks.size == 4 + entries.size
     :refused(reopened) => {
       expect offends.has(true) and reopened.starts_with(base)
       lines = reopened.trim_prefix(base).lines()
