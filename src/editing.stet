@@ -26,23 +26,22 @@ pub data GaveUp { reason: Reason, draft: Draft? = none }
 
 // Returns what's in the first sheet that's accepted, or in a review, in the one that ends it.
 pub fn edit_picks(event: Event, network: Network, mode: Mode) -> Event fails GaveUp {
-  spec stations = network.stations
-  claim if succeeds { sheet.is_sound(result.picks, stations) }
+  claim if succeeds { sheet.is_sound(result.picks, network.stations) }
 
   // It succeeds just when the last sheet that was saved is accepted, and with what's in that sheet.
   claim succeeds
     == (last user.any_editor returned :saved(text)
-      and sheet.judge(text, stations, mode) is :accepted(_))
+      and sheet.judge(text, network, mode) is :accepted(_))
   claim if succeeds {
     last user.any_editor returned :saved(text)
-      and sheet.judge(text, stations, mode) == :accepted(result)
+      and sheet.judge(text, network, mode) == :accepted(result)
   }
 
   // The editor first gets the event's sheet, and after that only the last one, with its refusals
   // or with notes.
   claim before user.any_editor(opened, _, _) {
     if user.any_editor called {
-      last user.any_editor returned :saved(text) and match sheet.judge(text, stations, mode) {
+      last user.any_editor returned :saved(text) and match sheet.judge(text, network, mode) {
         :refused(commented) => opened == commented
         :accepted(_) => mode == :review and has_fresh_notes(opened, text)
         :emptied => false
@@ -62,7 +61,7 @@ pub fn edit_picks(event: Event, network: Network, mode: Mode) -> Event fails Gav
       and if user.any_editor called {
         last user.any_editor returned :saved(text)
           and given == text
-          and sheet.judge(text, stations, mode) is :accepted(_)
+          and sheet.judge(text, network, mode) is :accepted(_)
           and last notes.add returned previous
           and identical(earlier, previous.origin)
       } else {
@@ -84,7 +83,7 @@ pub fn edit_picks(event: Event, network: Network, mode: Mode) -> Event fails Gav
 
   // A refused sheet is reopened, unless it would be the very one that was just closed.
   claim if last user.any_editor(opened, _, _) returned :saved(text)
-      and sheet.judge(text, stations, mode) is :refused(commented) {
+      and sheet.judge(text, network, mode) is :refused(commented) {
     commented == opened
   }
 
@@ -114,7 +113,7 @@ pub fn edit_picks(event: Event, network: Network, mode: Mode) -> Event fails Gav
     is_latest(kept)
       or (mode == :review
         and last user.any_editor returned :saved(text)
-        and sheet.judge(text, stations, mode) == :emptied
+        and sheet.judge(text, network, mode) == :emptied
         and kept == text.replace("\r", "\n"))
   }
 
@@ -138,7 +137,7 @@ pub fn edit_picks(event: Event, network: Network, mode: Mode) -> Event fails Gav
       fail e
     }
 
-    match sheet.judge(edited, network.stations, mode) {
+    match sheet.judge(edited, network, mode) {
       :accepted(accepted) => {
         latest = noted else return accepted
         if ends_review(latest, shown, accepted) {
@@ -153,7 +152,7 @@ pub fn edit_picks(event: Event, network: Network, mode: Mode) -> Event fails Gav
       :emptied => {
         // With CR alone between its lines, a whole sheet reads as one comment.
         mended = edited.replace("\r", "\n")
-        if mode == :review and sheet.judge(mended, network.stations, mode) != :emptied {
+        if mode == :review and sheet.judge(mended, network, mode) != :emptied {
           fail GaveUp { reason: :bare_returns, draft: keep(mended) }
         }
 

@@ -71,6 +71,12 @@ fn read_network(options: Options) -> Network {
   }
 }
 
+fn refuse_depth_out_of_range(file: cli.File, event: Event, network: Network) {
+  if event.depth is some(km) and not network.model.can_hold(km) {
+    fail bad_input(file, picks.Malformed.depth.message)
+  }
+}
+
 fn stop_for(gave_up: GaveUp, mode: sheet.Mode) -> Stop {
   if gave_up.reason is :no_editor {
     return Stop { exit: :bad_setup, message: gave_up.reason.message() }
@@ -159,6 +165,7 @@ fn run(options: Options) {
 
   event = read_event(options.event)
   network = read_network(options)
+  refuse_depth_out_of_range(options.event, event, network)
   refuse_input_as_out(options)
 
   // The claims on the editor and on the save both rest on this.
@@ -199,7 +206,9 @@ fn show(options: Options) {
   }
 
   event = read_event(options.event)
-  noted = notes.add(sheet.write(event), read_network(options))
+  network = read_network(options)
+  refuse_depth_out_of_range(options.event, event, network)
+  noted = notes.add(sheet.write(event), network)
   io.write_stdout(noted.text) catch e {
     fail Stop { exit: :not_written, message: "the sheet wasn't printed: {e.unquoted()}" }
   }

@@ -1,4 +1,5 @@
-// A pick, and the line of text that stands for it in an event's file and in a sheet.
+// A pick or a held depth, and the line of text that stands for it in an event's file and in a
+// sheet.
 import time
 import unicode
 
@@ -34,9 +35,10 @@ pub table Malformed | message: Str {
   time              | "the time has to look like 2027-01-07T08:15:03.250Z"
   leap_second       | "the time can't be in a leap second"
   weight            | "the weight has to be from 0 to 1, with at most three decimals"
+  depth             | "the depth has to be a number of km from the model's top to 800, with at most two decimals"
 }
 
-pub type Line = blank | pick(Pick) | malformed(Malformed)
+pub type Line = blank | pick(Pick) | depth(HeldKm) | malformed(Malformed)
 
 // Why an event's file can't be read.
 pub data BadEvent { line_number: Int, message: Text }
@@ -52,13 +54,19 @@ pub fn read_line(line: Str) -> Line {
   (content, _) = line.cut('#')
   if content.is_blank() { return :blank }
 
-  pick = read_pick(content) catch reason { return :malformed(reason) }
+  // Five columns are a pick, even at a station called depth.
+  words = content.words().list()
+  if words.size != 5 and words is ["depth", ..] {
+    [_, number] = words else return :malformed(:depth)
+    return :depth(HeldKm.read(number) else return :malformed(:depth))
+  }
+
+  pick = read_pick(words) catch reason { return :malformed(reason) }
   :pick(pick)
 }
 
-fn read_pick(content: Str) -> Pick {
-  [station, channel, letter, time_text, weight_text] =
-    content.words().list() else fail Malformed.columns
+fn read_pick(words: [Str]) -> Pick {
+  [station, channel, letter, time_text, weight_text] = words else fail Malformed.columns
 
   id = PickId {
     station: Code.of(station) else fail Malformed.code,
@@ -88,11 +96,13 @@ pub fn in_time_order(picks: [Pick]) -> List<Pick> {
   picks.sorted_by(pick => (pick.time, pick.id.label()))
 }
 
-// Reads an event's file, in which no two picks may have the same id.
+// Reads an event's file, in which no two picks may have the same id. Only the model can tell
+// whether its depth is in range.
 pub fn read_event(text: Str) -> Event {
   claim if succeeds { has_distinct_ids(result.picks) }
 
   var picks = List<Pick>(), seen = Set<PickId>()
+  var depth: HeldKm? = none
   for index, line in text.trim_prefix("\u{feff}").lines() {
     invariant has_distinct_ids(picks) and every pick in picks { seen.has(pick.id) }
 
@@ -100,6 +110,13 @@ pub fn read_event(text: Str) -> Event {
     match read_line(line) {
       :blank => {}
       :malformed(reason) => fail BadEvent { line_number, message: reason.message }
+      :depth(km) => {
+        if depth is not none {
+          fail BadEvent { line_number, message: "the depth is given twice" }
+        }
+
+        depth = km
+      }
       :pick(pick) => {
         if seen.has(pick.id) {
           fail BadEvent { line_number, message: "{pick.id.label()} is picked twice" }
@@ -111,15 +128,16 @@ pub fn read_event(text: Str) -> Event {
     }
   }
 
-  Event { picks }
+  Event { picks, depth }
 }
 
 pub fn Pick.cells(self) -> List<Text> {
   [@id.station, @id.channel, @id.phase.letter, time.format(@time), "{@weight}"]
 }
 
-// Writes a heading and then a line for each pick, which `read_event` reads back.
+// Writes any depth, a heading and then a line for each pick, which `read_event` reads back.
 pub fn write(event: Event) -> Text {
   heading: List<Text> = ["# station", "channel", "phase", "time", "weight"]
-  unicode.format_table([heading] + event.picks.map(pick => pick.cells()), [])
+  depth_line = if event.depth is some(km) { "depth {km}\n" } else { "" }
+  depth_line + unicode.format_table([heading] + event.picks.map(pick => pick.cells()), [])
 }

@@ -29,6 +29,34 @@ test "a malformed line says which column is wrong" {
   expect reason_for("ALD HHZ P 2027-01-07T08:15:03Z {bad_weight}") == :weight
 }
 
+test "a depth is read whatever its spacing and comment" {
+  expect read_line(each("depth 5", " depth\t5.00 ", "depth 5.000# as the rest of the swarm"))
+    == :depth(5)
+  expect read_line("depth -0.25") == :depth(-0.25)
+}
+
+test "a depth line needs one number, with at most two decimals" {
+  rest = each("", "# 5", "five", "nan", "5,5", "5.001", "5km", "5 km", "5 6 7 8 9", "1e99")
+  expect reason_for("depth {rest}") == :depth
+}
+
+test "five columns are a pick, and no other word begins a depth line" {
+  expect read_line("depth HHZ P 2027-01-07T08:15:03Z 1") is :pick(_)
+  expect reason_for("depth 5 as the rest") == :phase
+  expect reason_for(each("Depth 5", "depth5", "depths 5", "5 depth")) == :columns
+}
+
+test "an event's file may have one depth, on any line" {
+  line = "ALD HHZ P 2027-01-07T08:15:03Z 1\r\n"
+  expect read_event(line).depth is none
+  expect read_event(each("\u{feff}depth 5\r\n{line}", "{line}depth 5"))
+    == Event { ..read_event(line), depth: 5 }
+  expect read_event("depth 5\n{line}depth 5") fails BadEvent {
+    line_number: 3,
+    message: "the depth is given twice",
+  }
+}
+
 test "an event's file is refused at its first bad line" {
   line = "ALD HHZ P 2027-01-07T08:15:03Z 1\r\n"
   expect read_event("\u{feff}{line}").picks.size == 1
@@ -42,7 +70,10 @@ test "an event's file is refused at its first bad line" {
 // From the start of the year 1 to the end of 9999.
 type Micros = Int where -62_135_596_800_000_000 <= it < 253_402_300_800_000_000
 
-test "picks that are written read back the same" (drawn: List<(Phase, Micros, Weight)>) {
+test "picks and a depth that are written read back the same" (
+  drawn: List<(Phase, Micros, Weight)>,
+  depth: HeldKm?,
+) {
   var picks = List<Pick>()
   for index, (phase, micros, weight) in drawn {
     id = PickId { station: "NC.S{index}", channel: "HHZ", phase }
@@ -50,7 +81,7 @@ test "picks that are written read back the same" (drawn: List<(Phase, Micros, We
     picks.push(Pick { id, time: arrival, weight })
   }
 
-  expect read_event(write(Event { picks })) == Event { picks }
+  expect read_event(write(Event { picks, depth })) == Event { picks, depth }
 }
 
 // Two times could be put in the wrong order if either were read as another.

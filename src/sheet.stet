@@ -1,9 +1,10 @@
 // The sheet that the analyst edits: what makes it acceptable, and the comments that say why it
 // isn't.
 import time
-import ./locator { min_arrivals, min_stations }
-import ./picks { Event, Line, Malformed, Pick, PickId }
+import ./locator { Network, min_arrivals, min_stations }
+import ./picks { Event, HeldKm, Line, Malformed, Pick, PickId }
 import ./stations { Stations }
+import ./velocity
 
 const instructions = """
   # Edit a pick, delete its line to drop it, or add a line. Then save and close.
@@ -30,7 +31,12 @@ pub type Verdict =
   | emptied
 
 // What's wrong with one line.
-type Problem = malformed(Malformed) | unknown_channel(PickId) | before_p(Pick) | repeated
+type Problem =
+  | malformed(Malformed)
+  | unknown_channel(PickId)
+  | before_p(Pick)
+  | repeated
+  | second_depth
 
 pub fn write(event: Event) -> Text { instructions + picks.write(event) }
 
@@ -49,13 +55,15 @@ spec fn is_s_before_p(s: Pick, p: Pick) -> Bool {
   s.id.station == p.id.station and s.id.phase == :s and p.id.phase == :p and s.time < p.time
 }
 
-spec fn offends(lines: [Line], at: Int, stations: Stations) -> Bool {
+spec fn offends(lines: [Line], at: Int, network: Network) -> Bool {
   require 0 <= at < lines.size
 
   match lines[at] {
     :blank => false
     :malformed(_) => true
-    :pick(pick) => not is_listed(pick, stations)
+    :depth(km) => not network.model.top_km <= F64(km) <= 800.0
+      or any line in lines[..at] { line is :depth(_) | :malformed(:depth) }
+    :pick(pick) => not is_listed(pick, network.stations)
       or any line in lines { line is :pick(p) and is_s_before_p(pick, p) }
       or any line in lines[..at] { line is :pick(earlier) and earlier.id == pick.id }
   }
@@ -63,12 +71,12 @@ spec fn offends(lines: [Line], at: Int, stations: Stations) -> Bool {
 
 // Whether `reopened` has just these lines, in order and each with a line ending, and our comment
 // after each one that offends and no other.
-spec fn is_marked(reopened: [u8], texts: [Text], lines: [Line], stations: Stations) -> Bool {
+spec fn is_marked(reopened: [u8], texts: [Text], lines: [Line], network: Network) -> Bool {
   require texts.size == lines.size
 
   parts = reopened.parts('\n')
   parts.size == texts.size + 1 and parts[texts.size].size == 0 and every at, text in texts {
-    if offends(lines, at, stations) {
+    if offends(lines, at, network) {
       parts[at].starts_with(text.bytes + "  " + marker)
     } else {
       parts[at] == text.bytes
@@ -76,22 +84,23 @@ spec fn is_marked(reopened: [u8], texts: [Text], lines: [Line], stations: Statio
   }
 }
 
-pub fn judge(text: Str, stations: Stations, mode: Mode) -> Verdict {
-  claim if result is :accepted(accepted) { is_sound(accepted.picks, stations) }
+pub fn judge(text: Str, network: Network, mode: Mode) -> Verdict {
+  claim if result is :accepted(accepted) { is_sound(accepted.picks, network.stations) }
 
   // It's refused if a line offends, and otherwise only for having too few picks.
   spec typed = typed_lines(text, mode)
   spec read = typed.map(line => picks.read_line(line))
-  spec is_faulty = any at in 0..read.size { offends(read, at, stations) }
+  spec is_faulty = any at in 0..read.size { offends(read, at, network) }
   claim if is_faulty {
-    result is :refused(reopened) and is_marked(reopened, typed, read, stations)
+    result is :refused(reopened) and is_marked(reopened, typed, read, network)
   }
 
   claim if not is_faulty and locator.is_locatable(picks_in(read)) {
     result == :accepted(event_in(read))
   }
 
-  claim (result == :emptied) == every line in read { line == :blank }
+  claim (result == :emptied)
+    == (not is_faulty and every line in read { line is :blank | :depth(_) })
 
   // With too few picks, every line comes back as it was, below one line of ours.
   claim if not is_faulty and not locator.is_locatable(picks_in(read)) and result != :emptied {
@@ -103,9 +112,9 @@ pub fn judge(text: Str, stations: Stations, mode: Mode) -> Verdict {
 
   texts = typed_lines(text, mode)
   lines = texts.map(line => picks.read_line(line))
-  problems = List.filled_by(lines.size, at => problem_at(lines, at, stations))
+  problems = List.filled_by(lines.size, at => problem_at(lines, at, network))
   if problems.any(problem => problem is not none) {
-    return :refused(join_lines(with_comments(texts, problems, stations)))
+    return :refused(join_lines(with_comments(texts, problems, network.stations)))
   }
 
   edited = event_in(lines)
@@ -119,7 +128,10 @@ pub fn judge(text: Str, stations: Stations, mode: Mode) -> Verdict {
   :accepted(edited)
 }
 
-pub fn event_in(lines: [Line]) -> Event { Event { picks: picks_in(lines) } }
+pub fn event_in(lines: [Line]) -> Event {
+  depths = lines.filter_map(line => if line is :depth(km) { km } else { none })
+  Event { picks: picks_in(lines), depth: depths.first() }
+}
 
 pub fn picks_in(lines: [Line]) -> List<Pick> {
   claim result.map(pick => Line.pick(pick)) == lines.filter(line => line is :pick(_))
@@ -127,20 +139,26 @@ pub fn picks_in(lines: [Line]) -> List<Pick> {
   lines.filter_map(line => if line is :pick(pick) { pick } else { none })
 }
 
-fn problem_at(lines: [Line], at: Size, stations: Stations) -> Problem? {
+fn problem_at(lines: [Line], at: Size, network: Network) -> Problem? {
   require at < lines.size
-  claim (result is not none) == offends(lines, at, stations)
+  claim (result is not none) == offends(lines, at, network)
 
   pick = match lines[at] {
     :blank => return none
     :malformed(reason) => return :malformed(reason)
+    :depth(km) => return depth_problem(km, lines[..at], network.model)
     :pick(found) => found
   }
 
-  if not stations.lists(pick.id) { return :unknown_channel(pick.id) }
+  if not network.stations.lists(pick.id) { return :unknown_channel(pick.id) }
   if pick.id.phase == :s and later_p(lines, pick) is some(p) { return :before_p(p) }
   if lines[..at].any(line => line is :pick(earlier) and earlier.id == pick.id) { return :repeated }
   none
+}
+
+fn depth_problem(km: HeldKm, earlier: [Line], model: velocity.Model) -> Problem? {
+  if earlier.any(line => line is :depth(_) | :malformed(:depth)) { return :second_depth }
+  if model.can_hold(km) { none } else { :malformed(:depth) }
 }
 
 // Finds a P that comes after this pick at its station, on any channel and with any weight.
@@ -167,6 +185,7 @@ fn Problem.message(self, stations: Stations) -> Text {
     }
     :before_p(p) => "this S comes before the P on {p.id.channel} at {time.format(p.time)}"
     :repeated => "an earlier line has this station, channel and phase"
+    :second_depth => "an earlier line gives the depth"
   }
 }
 

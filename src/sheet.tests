@@ -10,10 +10,10 @@ const base = """
 
   """
 
-fn verdict(text: Str, mode: Mode = :single) -> Verdict { judge(text, network().stations, mode) }
+fn verdict(text: Str, mode: Mode = :single) -> Verdict { judge(text, network(), mode) }
 
 test "a sheet that isn't edited gives back the event's picks" {
-  sample = Event { picks: event() }
+  sample = Event { picks: event(), depth: each(none, some(0), some(4.3), some(800)) }
   expect verdict(each("", "\u{feff}") + write(sample)) == :accepted(sample)
 }
 
@@ -75,6 +75,28 @@ test "too few picks get a comment at the top, and none at all cancel" {
   expect verdict(each("", "\n# nothing\n")) == :emptied
 }
 
+const bad_depth = "# REFUSED: the depth has to be a number of km from the model's top to 800, with at most two decimals #"
+
+test "a depth that can't be read or is out of range gets a comment" {
+  line = "depth {each("-0.01", "800.01", "5.001", "5 km", "")}"
+  reopened = "{line}  {bad_depth}\n{base}"
+  expect verdict(each("{line}\n{base}", reopened)) == :refused(reopened)
+}
+
+test "so does each depth line after the first, even if the first is refused" {
+  (first, comment) =
+    each(("depth 5", ""), ("depth 900", "  {bad_depth}"), ("depth", "  {bad_depth}"))
+  later = "depth 5  # REFUSED: an earlier line gives the depth #\n"
+  expect verdict("{first}\n{base}depth 5\ndepth 5")
+    == :refused("{first}{comment}\n{base}{later}{later}")
+}
+
+test "a depth doesn't count as a pick" {
+  expect verdict("depth 5\n{base.replace("EGG", "# EGG")}") is :refused(reopened)
+    and reopened.starts_with("# REFUSED: an origin needs 4 arrivals")
+  expect verdict("depth 5\n# nothing\n") == :emptied
+}
+
 // Few values, so that lines often share a station or a time. XYZ and BHZ aren't listed.
 table Station | code: Str {
   ald         | "ALD"
@@ -125,6 +147,7 @@ test "any text that's refused comes back with a comment, and is refused again" (
 // What lines are made of, including parts of our own comment.
 table Piece | text: Str {
   pick      | "ALD HHZ P 2027-01-07T08:15:02Z 1"
+  depth     | "depth 5"
   word      | "oops"
   space     | " "
   tab       | "\t"
