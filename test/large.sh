@@ -21,7 +21,11 @@ grep -q '^new .*T08:15:00.000Z  *0\.1000  *179\.9000  *10\.00  *0\.000$' out || 
 [ "$(grep -c dropped out)" = 2 ]
 [ "$(wc -l < out)" -eq $((count * 2 + 5)) ]
 
-# A review of the same edit, with Ctrl-C pressed again and again while the first round is relocated.
+# Held at its true depth, the origin is the same.
+VISUAL="sed -i '1i depth 10'" "$PROGRAM" event -s stations -m model > held
+grep -q '^new .*T08:15:00.000Z  *0\.1000  *179\.9000  *10\.00  *0\.000  depth held as asked$' held
+
+# A review of the first edit, with Ctrl-C pressed again and again while the first round is relocated.
 cat > editor <<'END'
 if grep -q '^# FIT: moved' "$1"; then
   touch reopened
