@@ -32,6 +32,10 @@ pub fn compare(network: Network, event: Event, edited: Event) -> Comparison {
     identical(origin, network.locate(listed, event.depth))
   }
 
+  // Neither origin is held at any depth but its own file's or sheet's.
+  claim locator.is_held_at(result.new_origin, edited.depth)
+  claim if result.old_origin is some(origin) { locator.is_held_at(origin, event.depth) }
+
   // Each edited pick has a row, with its residual at the new origin. If the event had that pick,
   // the old residual is that of the event's version, at the old origin.
   claim result.rows.size >= edited.picks.size
@@ -82,6 +86,7 @@ pub fn compare(network: Network, event: Event, edited: Event) -> Comparison {
     }
   }
 
+  prove if edited == event { edited.picks == event.picks and edited.depth == event.depth }
   prove if edited == event {
     event.picks.filter(pick => network.stations.lists(pick.id)) == edited.picks
   }
@@ -105,7 +110,7 @@ pub fn compare(network: Network, event: Event, edited: Event) -> Comparison {
 
   left_out = event.picks.filter(pick => not edited.picks.any(other => other.id == pick.id))
   prove left_out == gone
-  prove if edited == event { left_out.is_empty() } by {
+  prove if edited.picks == event.picks { left_out.is_empty() } by {
     prove every pick in event.picks { edited.picks.any(other => other.id == pick.id) }
   }
 
@@ -116,7 +121,7 @@ pub fn compare(network: Network, event: Event, edited: Event) -> Comparison {
     new_residual: none,
   })
 
-  prove if edited == event and has_distinct_ids(event.picks) {
+  prove if edited.picks == event.picks and has_distinct_ids(event.picks) {
     every at, pick in edited.picks { kept_or_added[at].history == :kept(pick) }
   }
 

@@ -47,16 +47,25 @@ pub fn Network.expected(self, origin: Origin, phase: Phase, sensor: Sensor) -> M
   origin.time + (Duration.from_float_seconds(seconds) else panic("times and speeds have ranges"))
 }
 
+// An origin is held just when a depth was given, and then it has exactly that depth.
+pub spec fn is_held_at(origin: Origin, depth: HeldKm?) -> Bool {
+  origin.is_held == (depth is not none)
+    and if depth is some(km) { identical(origin.depth_km, F64(km)) }
+}
+
 // Given a depth, it finds the best fit there. The answer depends only on that and on which picks
 // there are, and not on their order or on any earlier origin.
 pub fn Network.locate(self, picks: [Pick], depth: HeldKm? = none) -> Origin {
   require is_locatable(picks)
   require if depth is some(km) { @model.can_hold(km) }
+  claim is_held_at(result, depth)
 
   @best_fit(in_time_order(picks).filter(pick => pick.weight > 0), depth)
 }
 
 fn Network.best_fit(self, used: [Pick], depth: HeldKm?) -> Origin {
+  claim is_held_at(result, depth)
+
   first = used[0]
   fit = Fit {
     model: @model,
@@ -124,9 +133,15 @@ type Trial {
   downhill: Vec3<F64>,
 }
 
+spec fn Fit.holds(self, trial: Trial) -> Bool {
+  if @held_km is some(km) { identical(trial.depth_km, km) }
+}
+
 // The best origin time is the weighted mean of the delays, which leaves three unknowns to solve
 // for.
 fn Fit.trial(self, place: Place, wanted_depth_km: F64) -> Trial {
+  claim @holds(result)
+
   // A source can't be in the air.
   depth_km = @held_km else wanted_depth_km.clamp(@model.top_km, max_depth_km)
   frame = place.frame()
@@ -187,6 +202,8 @@ const first_damping = 1e-4
 // Goes downhill until the steps are too short to matter, or one takes less than the share
 // `min_gain` off the misfit. It never takes one that fits worse.
 fn Fit.descend(self, start: Trial, depth: Depth, min_gain: F64 = 0.0) -> Trial {
+  claim if @holds(start) { @holds(result) }
+
   var best = start, damping = first_damping
   for _ in 0..max_steps {
     step = @allowed_step(best, damping, depth)
@@ -235,6 +252,8 @@ const slide_gain_seconds = 1e-6
 // Where one ray overtakes another, the misfit has a crease. A descent stalls in it, since each step
 // climbs the far side. So this moves along the crease for as long as that helps.
 fn Fit.slide(self, start: Trial) -> Trial {
+  claim if @holds(start) { @holds(result) }
+
   var best = start
   for _ in 0..max_slides {
     along = @along_crease(best) else break
@@ -295,6 +314,8 @@ fn spread(share: F64) -> F64 { (share / (1.0 - share)).powi(2) }
 // Descends roughly from starts at all bearings, distances and depths, and settles the best. Half
 // of them are within `radius_km` of `center`.
 fn Fit.scatter(self, center: Place, radius_km: F64) -> Trial {
+  claim @holds(result)
+
   starts = max(scatter_work / @arrivals.size, min_scatter_starts)
   ends = List.filled_by(starts, index => {
     (out, around, down) = (nth_share(index, 0), nth_share(index, 1), nth_share(index, 2))
@@ -337,6 +358,8 @@ const same_depth_km = 0.005
 // around the first station and around the best of those, and then tries many depths below that,
 // unless the depth is held.
 fn Fit.search(self) -> Trial {
+  claim @holds(result)
+
   frame = @first_station.frame()
   radius = @arrivals.sum(arrival => frame.distance(0.0, 0.0, arrival.point)) / F64(@arrivals.size)
 

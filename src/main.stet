@@ -122,6 +122,7 @@ fn run(options: Options) {
     read_event(options.event) returned event
       and (last read_network returned given and identical(given, network))
       and (mode == :review) == options.review
+      and if event.depth is some(km) { network.model.can_hold(km) }
   }
 
   claim before changes.compare(network, event, edited) {

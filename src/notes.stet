@@ -16,6 +16,7 @@ pub fn add(text: Str, network: Network, earlier: Origin? = none) -> Noted {
   spec read = typed.map(line => picks.read_line(line))
   claim result.event == sheet.event_in(read)
   claim identical(result.origin, changes.origin_of(network, result.event))
+  claim if result.origin is some(origin) { locator.is_held_at(origin, result.event.depth) }
   claim result.text == sheet.join_lines(with_notes(network, result.origin, earlier, typed, read))
 
   texts = sheet.typed_lines(text, :review)

@@ -49,6 +49,11 @@ pub fn rounded_time(moment: Moment) -> Text { time.format_ms((moment + 500us).ro
 
 // The warnings that go with an origin.
 pub fn marks(origin: Origin, model: velocity.Model) -> List<Text> {
+  claim result.has("depth held as asked") == origin.is_held
+  claim if origin.is_held {
+    not result.has("depth held at the model's top") and not result.has("depth held at its limit")
+  }
+
   var found = List<Text>()
 
   if origin.is_held {

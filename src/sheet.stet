@@ -99,6 +99,18 @@ pub fn judge(text: Str, network: Network, mode: Mode) -> Verdict {
     result == :accepted(event_in(read))
   }
 
+  // An accepted sheet's depth is in range, and is that of each depth line that it has, if any.
+  claim if result is :accepted(accepted) {
+    match accepted.depth {
+      some(km) => network.model.top_km <= F64(km) <= 800.0
+        and read.has(:depth(km))
+        and every line in read {
+          if line is :depth(typed_km) { typed_km == km }
+        }
+      none => every line in read { line is :blank | :pick(_) }
+    }
+  }
+
   claim (result == :emptied)
     == (not is_faulty and every line in read { line is :blank | :depth(_) })
 
@@ -129,6 +141,12 @@ pub fn judge(text: Str, network: Network, mode: Mode) -> Verdict {
 }
 
 pub fn event_in(lines: [Line]) -> Event {
+  claim result.picks == picks_in(lines)
+  claim match result.depth {
+    some(km) => lines.has(:depth(km))
+    none => every line in lines { line is not :depth(_) }
+  }
+
   depths = lines.filter_map(line => if line is :depth(km) { km } else { none })
   Event { picks: picks_in(lines), depth: depths.first() }
 }
