@@ -14,7 +14,7 @@
 8. However many rounds I take, the report and `--out` are what one edit straight to my final sheet gives.
 9. I never lose an earlier round's edits, unless I delete every pick.
 10. An origin that's marked `depth held as asked` has exactly the depth that I gave.
-11. With no depth line, holding the depth changes no answer.
+11. With no depth line, every answer is what it was before a depth could be held.
 
 ## Other rules
 - An S is compared with every P at its station, on any channel and even at weight 0. The comment goes on the S line. An S at exactly the time of its P is accepted.
