@@ -67,3 +67,43 @@ Each of these was seen, and none is counted as a bug.
 - Byte-order marks, CR LF, Latin-1, a doubled sheet, a removed sheet, an empty event, bad CSV rows, the years 1 and 9999, and 10,000 picks.
 - Inputs from pipes, `--show` piped into the tool, `--out` as a link, a folder or an input, a closed output, and odd values of `TMPDIR`.
 - vim and ed on a terminal, with Ctrl-C, Ctrl-Z and `:cq`, and other signals while the editor was open.
+
+## 2027-01-07, a second review, of d928d38
+One small bug was found. The program wasn't changed, so the two bugs above are still open.
+
+### 1. A comment that isn't saved as UTF-8 comes back damaged, with no warning
+Use the example's files, `--review` and `VISUAL="sh editor"`. The first round adds "qualité médiocre" as an editor that's set to Latin-1 saves it, and the second quits.
+
+    if grep -q 05.591 "$1"; then exit 1; fi
+    sed -i s/06.191/05.591/ "$1"
+    printf '# qualit\351 m\351diocre\n' >> "$1"
+
+**Right answer:** the comment is kept, or the analyst is told that the sheet isn't UTF-8. README.md says that "your own lines and comments stay as typed". It also lists as proved that only white space and the tool's own comments are taken out of a line. An event's file with such a comment is refused, with "it isn't UTF-8 text".
+
+**What it did:** each `é` became U+FFFD, in the reopened sheet and in the draft, and no file had the comment as typed. Nothing was left of a Russian word in KOI8-R. A refused sheet does the same without `--review`. The picks and the origin aren't affected.
+
+### For the owner to decide
+Each of these was seen, and none is counted as a bug. The first two matter most.
+- **Should an origin be marked when another, far away, fits as well?** NOTES.md says that the report doesn't mention the other. Of 500 made-up events with four exact arrivals, 67 came out over 1 km from the true source and 30 over 5 km, with rms 0.000 and no mark. A straight row of stations does it with more arrivals too. Take the model `0,6,3.5`, and S0, S1 and S2 at sea level, at latitudes 46.0, 46.1 and 46.2 and longitude 7.0:
+
+      S0 HHZ P 2027-01-07T08:15:02.388Z 1
+      S0 HHZ S 2027-01-07T08:15:04.094Z 1
+      S1 HHZ P 2027-01-07T08:15:01.908Z 1
+      S1 HHZ S 2027-01-07T08:15:03.270Z 1
+      S2 HHZ P 2027-01-07T08:15:02.905Z 1
+      S2 HHZ S 2027-01-07T08:15:04.980Z 1
+
+  Changing `04.094` to `04.095` moves the origin 16 km, from a depth of 0.00 to 11.23. With `depth 5` in the event, it moves 20 km, from longitude 7.1300 to 6.8700. Every rms is 0.000, and nothing says that the picks can't choose between them.
+- **Should an unchanged sheet replace an `--out` that's already there?** Mend BRK's S with `--out fixed.picks`, run the same command again, and close the editor. fixed.picks goes back to the unmended picks, and the exit code is 0. An editor that returns at once, as a graphical one does without its wait option, has that effect before anything is typed, with `--review` too. Running it again is an easy slip, since `fixed.picks --out fixed.picks` is refused.
+- **Should the station list be read again for a refused sheet?** If a new station's pick is refused, and the analyst adds its row to the list and closes the sheet, that counts as giving up. The draft has the edits.
+- **Should extra CSV columns be ignored in silence?** A `depth_m` column that buries every sensor by 1,000 m leaves the origin as it was. Neither README.md nor NOTES.md says so.
+- **Should an event's file with CR endings be a bad input, as a CSV file is?** The example's event, saved that way, reads as one comment. The sheet has no picks, and `--show` says "too few picks to locate" and exits with 0.
+- **Are long fibers in use?** With 15 layers, an unchanged sheet of 6,000 picks took 80 s from a straight line of sensors, against 19 s from scattered ones.
+
+### What was tried, and held up
+- Exact picks of 2,400 made-up events from a separate ray tracer, with the depth free and then held. No rms was over 1 ms. They had stations at the poles, on one meridian, in a ring, at just two sites, in a mine, on ice, on the sea floor and down a slanting well. Others had slow soil, a slow layer below a fast one, only S picks, a tiny array far from the source, or up to 300 stations.
+- 1,100 such events with noise. No held depth fitted over 1 ms better than the free one. The rule for ties held on four arrivals, and on head waves that fit many depths alike.
+- 600 random reviews, with shuffled, repeated and commented lines, depth lines, CR LF and saving by a rename. A separate program checked the refusals, the drafts, rules 7 and 8, and the notes' residuals, distances, azimuths, gap, `worst`, `moved` and missing picks.
+- Thirteen roundabout paths as `--out`, none of which changed the event's file, and `/dev/stdout`.
+- Times before 1970 or with an offset, a pick that's an hour, a day or a year out, and CSV files with a byte-order mark, CR endings or decimal commas.
+- Running in the background of a terminal, an editor that survives Ctrl-C or a quit signal, a sheet saved as UTF-16, and a hangup while vim has the second round open, which leaves the edits in the temp folder.
