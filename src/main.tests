@@ -614,3 +614,34 @@ test "if the report can't be printed, the draft has the depth" with scenarios {
     expect draft_named_in(tool.stderr()).starts_with("depth 5.00\n")
   })
 }
+
+fn mended_event() -> Text { samples.example_event.replace("06.191", "05.591") }
+
+// What --out holds once this event has been saved.
+fn saved_form(text: Str) -> Text { picks.write(picks.read_event(text)) }
+
+test "running again with no edit keeps the corrections in --out" with scenarios {
+  with_example(["06.191 => 05.591"], () => {
+    again = "{each(command, review)} --out fixed.picks"
+    expect run_command(again).exit_code == 0
+
+    outcome = run_command(again)
+    expect read_file("fixed.picks") == saved_form(mended_event())
+    expect outcome == CommandResult {
+      exit_code: 3,
+      stdout: run_command(command).stdout,
+      stderr: "picksheet: --out was kept, since you changed nothing and fixed.picks holds something else\n",
+    }
+
+    lines = outcome.stdout.lines()
+    expect lines[1].replace("old", "new") == lines[2]
+  })
+}
+
+test "with no edit, a missing --out is written, and running again succeeds too" with scenarios {
+  with_example([], () => {
+    again = "{each(command, review)} --out fixed.picks"
+    expect run_command(again).exit_code == 0 and run_command(again).exit_code == 0
+    expect read_file("fixed.picks") == saved_form(samples.example_event)
+  })
+}
