@@ -116,6 +116,14 @@ spec fn is_no_input(path: Path, options: Options) -> Bool {
     and io.is_same_file(path, options.model.path()) returned false
 }
 
+// Whether the latest look at `path` found no file with anything in it, or one with just these
+// bytes.
+spec fn has_nothing_to_lose(path: Path, bytes: [u8]) -> Bool {
+  (last io.stat(path) returned found
+      and if found is some(file) { file.kind != :file or file.size == 0 })
+    or (last io.read(path, _) returned held and held == bytes)
+}
+
 fn run(options: Options) {
   // The editor gets the event's picks, and what's relocated is what came back from it.
   claim before editing.edit_picks(event, network, mode) {
@@ -150,6 +158,14 @@ fn run(options: Options) {
       and is_no_input(path, options)
       and last editing.edit_picks returned edited
       and bytes == picks.write(edited).bytes
+  }
+
+  // A run with no edit never replaces what was saved before.
+  claim before io.save(path, bytes, _) {
+    last editing.edit_picks(event, _, _) returned edited
+      and if is_permutation(edited.picks, event.picks) and edited.depth == event.depth {
+        has_nothing_to_lose(path, bytes)
+      }
   }
 
   // An --out that's an input is found before the analyst has done any work.
