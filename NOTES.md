@@ -9,7 +9,7 @@
 3. Each printed change is that pick's new residual minus its old one, to the last digit.
 4. If I change nothing, the origin stays the same and no residual changes.
 5. The origin that I'm shown is the one that fits my picks best, anywhere on Earth, and at my depth if I hold it. A search that very rarely misses is good enough.
-6. My input files are never changed.
+6. My input files are never changed, and a run with no edit never replaces what I saved before.
 7. A sheet's notes describe exactly the picks and the depth line that it opened with, and the origin that I finish on is the last one I was shown.
 8. However many rounds I take, the report and `--out` are what one edit straight to my final sheet gives.
 9. I never lose an earlier round's edits, unless I delete every pick.
@@ -24,7 +24,8 @@
 - Commenting out every pick is the same as deleting them, in a review too. Either cancels with no draft, even if a valid depth line is left.
 - A refusal's comment runs from `# REFUSED:` to the next `#`, or to the line's end if that was deleted. It's rewritten each time, so a change inside it counts as no change. What's typed after it is kept, as a comment.
 - Comments in the event's file aren't copied to the sheet, and those in the sheet aren't copied to `--out`.
-- The corrected picks are saved only if `--out` is given. It replaces a file that's there, but is refused if it's one of the inputs. It can't be a named pipe. If it can't be saved, the report is still printed.
+- The corrected picks are saved only if `--out` is given. After an edit it replaces a file that's there, but is refused if it's one of the inputs. It can't be a named pipe. If it can't be saved, the report is still printed.
+- A run has no edit if it ends on the event's picks and depth, whatever their order, spelling and comments, and whatever rounds came between. What `--out` holds is then compared byte for byte, just before the save, so the same picks in another order count as something else.
 - The editor draws on the terminal, if there is one, even when the report is redirected. It reads the tool's standard input, so that a script can drive it.
 - The fit minimizes the sum of weight × residual². One phase on two channels of a station is two picks in the fit, but one arrival toward the four that are needed.
 - If two sources fit equally well, as often happens with just four arrivals, the origin is the one nearer to the first station to record the event. The report doesn't mention the other.

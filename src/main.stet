@@ -116,12 +116,34 @@ spec fn is_no_input(path: Path, options: Options) -> Bool {
     and io.is_same_file(path, options.model.path()) returned false
 }
 
-// Whether the latest look at `path` found no file with anything in it, or one with just these
-// bytes.
+// Whether the latest look at `path` found no file, an empty one, or one with just these bytes.
 spec fn has_nothing_to_lose(path: Path, bytes: [u8]) -> Bool {
   (last io.stat(path) returned found
       and if found is some(file) { file.kind != :file or file.size == 0 })
     or (last io.read(path, _) returned held and held == bytes)
+}
+
+// Whether a file with anything but `text` in it is at `path`. A pipe or a device is never read.
+fn holds_other_than(path: Path, text: Str) -> Bool {
+  file = io.stat(path) else return false
+  file.kind == :file and file.size != 0 and (file.size != text.size or io.read(path) != text.bytes)
+}
+
+type NotSaved { message: Text }
+
+fn save_picks(out: Path, event: Event, edited: Event) fails NotSaved {
+  text = picks.write(edited)
+  {
+    if edited.is_same_as(event) and holds_other_than(out, text) {
+      fail NotSaved {
+        message: "--out was kept, since you changed nothing and {out} holds something else",
+      }
+    }
+
+    io.save(out, text)
+  } catch io.Error(e) {
+    fail NotSaved { message: "the picks weren't saved: {e.unquoted()}" }
+  }
 }
 
 fn run(options: Options) {
@@ -194,9 +216,7 @@ fn run(options: Options) {
 
   var faults = List<Text>()
   if options.out is some(out) {
-    io.save(out.path(), picks.write(edited)) catch e {
-      faults.push("the picks weren't saved: {e.unquoted()}")
-    }
+    save_picks(out.path(), event, edited) catch e { faults.push(e.message) }
   }
 
   is_saved = options.out is not none and faults.is_empty()

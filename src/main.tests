@@ -645,3 +645,41 @@ test "with no edit, a missing --out is written, and running again succeeds too" 
     expect read_file("fixed.picks") == saved_form(samples.example_event)
   })
 }
+
+// Rounds that end on the event's own picks and depth.
+const no_edits = [
+  "",
+  "0.500 => 0.5 # checked",
+  "EGG        HHZ => # \nALD        HHZ => EGG HHZ P 2027-01-07T09:15:08.388+01:00 1\\nALD HHZ",
+]
+
+const edits = [
+  "06.191 => 06.191001",
+  "0.250 => 0.251",
+  "\\nFEE => \\n# FEE",
+  "# station => depth 5\\n#",
+]
+
+test "--out is kept just when there's no edit, and it holds something else" with scenarios {
+  set_time_limit(120s)
+  keys = each(no_edits.list() + edits.list())
+  with_example([keys; 2], () => {
+    fresh = run_command("{command} --out fresh")
+    wanted = read_file("fresh") else panic("a missing --out is written")
+    held = each(wanted, "", "\n", wanted.replace("ALD", "ALE"))
+    write_file("fixed.picks", held)
+
+    outcome = run_command("{command} --out fixed.picks")
+    is_kept = no_edits.has(keys) and held != wanted and held != ""
+    expect read_file("fixed.picks") == if is_kept { held } else { wanted }
+    expect outcome.exit_code == (if is_kept { 3 } else { 0 }) and outcome.stdout == fresh.stdout
+  })
+}
+
+test "a review whose edit is undone is a run with no edit" with scenarios {
+  with_example(["06.191 => 05.591", "05.591 => 06.191"], () => {
+    write_file("fixed.picks", mended_event())
+    expect run_command("{review} --out fixed.picks").exit_code == 3 and times_opened() == 3
+    expect read_file("fixed.picks") == mended_event()
+  })
+}

@@ -96,6 +96,11 @@ pub fn in_time_order(picks: [Pick]) -> List<Pick> {
   picks.sorted_by(pick => (pick.time, pick.id.label()))
 }
 
+// Whether the two have the same depth, and the same picks in any order.
+pub fn Event.is_same_as(self, other: Event) -> Bool {
+  @depth == other.depth and Set.of(@picks) == Set.of(other.picks)
+}
+
 // Reads an event's file, in which no two picks may have the same id. Only the model can tell
 // whether its depth is in range.
 pub fn read_event(text: Str) -> Event {

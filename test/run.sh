@@ -96,6 +96,12 @@ for link in soft hard; do
   expect_text err "$link: --out can't be one of the input files"
 done
 
+# Looking at what --out holds doesn't wait on a pipe, or stop a device from being written.
+mkfifo pipe
+expect_exit 3 env EDITOR=true "$PROGRAM" event.picks -s stations.csv -m model.csv -o pipe
+expect_text err "the picks weren't saved: pipe: "
+expect_exit 0 env EDITOR=true "$PROGRAM" event.picks -s stations.csv -m model.csv -o /dev/null
+
 # This editor takes the temp folder away from a refused sheet, so no draft can be saved.
 cat > editor <<'END'
 if grep -q REFUSED "$1"; then rm -r "$(dirname "$1")"; exit 1; fi
