@@ -3,8 +3,8 @@ import server/scenarios { CommandResult, read_file, run_command, start_command, 
 import ./samples
 
 // Stands in for the shell that runs the editor. In its Nth run, it copies the sheet to shown-N.
-// Then it does what each line of keys-N says: "OLD => NEW", "clear", "paste", "draw" or "exit 1".
-// In OLD and NEW, \n and \r stand for LF and CR.
+// Then it does what each line of keys-N says: "OLD => NEW", "clear", "cut" (to 300 bytes), "paste",
+// "draw" or "exit 1". In OLD and NEW, \n and \r stand for LF and CR.
 fn fake_editor(_program: Str) -> u8 {
   follow_keys() catch e { io.report(99, "fake editor: {e}") }
 }
@@ -22,6 +22,11 @@ fn follow_keys() -> u8 {
     if step == "exit 1" { return 1 }
     if step == "paste" {
       io.copy_file("clipboard", sheet_file)
+      continue
+    }
+
+    if step == "cut" {
+      io.save(sheet_file, text.first_bytes(300))
       continue
     }
 
@@ -682,4 +687,36 @@ test "a review whose edit is undone is a run with no edit" with scenarios {
     expect run_command("{review} --out fixed.picks").exit_code == 3 and times_opened() == 3
     expect read_file("fixed.picks") == mended_event()
   })
+}
+
+// What's in each file that a message names, in order.
+fn files_named_in(stderr: Str) -> List<Text> {
+  paths = stderr.words().filter(word => word.ends_with(".picks"))
+  paths.map(path => read_file(path) else panic("a file that's named exists"))
+}
+
+const mend_and_slip = "06.191 => 05.591\n04.574 => 01.574"
+
+test "a save that fails partway hands over the reopened sheet, and what's left" with scenarios {
+  with_example([mend_and_slip, "cut\nexit 1"], () => {
+    outcome = run_command(each(command, review))
+    expect outcome.exit_code == 1 and outcome.stdout == ""
+    expect files_named_in(outcome.stderr) == [shown(2), shown(2).first_bytes(300)]
+    expect outcome.stderr.contains(". The sheet as it reopened is in ")
+    expect outcome.stderr.contains(", and what the editor left is in ")
+    expect picks.read_event(shown(2))
+      == picks.read_event(mended_event().replace("04.574", "01.574"))
+  })
+}
+
+test "an empty file that a failed editor leaves is never named" with scenarios {
+  is_reopened = each(true, false)
+  with_example(
+    if is_reopened { [mend_and_slip, "clear\nexit 1"] } else { ["clear\nexit 1", ""] },
+    () => {
+      outcome = run_command(each(command, review))
+      expect outcome.exit_code == 1 and outcome.stdout == ""
+      expect files_named_in(outcome.stderr) == if is_reopened { [shown(2)] } else { [] }
+    },
+  )
 }
