@@ -94,6 +94,19 @@ pub fn edit_picks(event: Event, network: Network, mode: Mode) -> Event fails Gav
 
   claim if fails GaveUp { reason: :emptied, .. } { last sheet.judge returned :emptied }
 
+  // If the editor fails on a reopened sheet, that whole sheet is the draft, whatever else is left.
+  claim user.any_editor.calls.size == 1
+    or last user.any_editor returned :saved(_)
+    or (fails GaveUp { draft: some(draft), .. }
+      and last keep(text) returned kept
+      and identical(draft, kept)
+      and is_latest(text))
+
+  // A file that the editor left is named only if it was found to have something in it.
+  claim after user.any_editor returned :draft_left(path, _) {
+    if fails GaveUp { draft: some(_), .. } and keep never called { has_bytes(path) returned true }
+  }
+
   // A file that the editor left has the latest edits, so it's the draft, unless a review finds it
   // empty.
   claim after user.any_editor returned :draft_left(path, _) {
