@@ -12,7 +12,7 @@
 6. My input files are never changed, and a run with no edit never replaces what I saved before.
 7. A sheet's notes describe exactly the picks and the depth line that it opened with, and the origin that I finish on is the last one I was shown.
 8. However many rounds I take, the report and `--out` are what one edit straight to my final sheet gives.
-9. I never lose an earlier round's edits, unless I delete every pick.
+9. I never lose an earlier round's edits, unless I delete every pick. If the editor fails on a reopened sheet, I'm handed that whole sheet.
 10. An origin that's marked `depth held as asked` has exactly the depth that I gave.
 11. With no depth line, every answer is what it was before a depth could be held.
 
@@ -51,5 +51,4 @@ With `--review` or `--show`:
 - `moved` includes depth, and compares with the last origin that was shown, even if refusals came between.
 - A review ends when a sheet that showed an origin is accepted with the same picks and the same held depth or none, in any order and with any comments. A mended sheet always reopens, even with the picks that were last shown.
 - The tool itself ignores Ctrl-C during a review. It still reaches the editor, and one that it ends counts as having failed. Being killed in any other way while it relocates loses the edits.
-- If the editor fails and leaves an empty file, a review's draft is the sheet that it reopened with.
 - A review's sheet that's saved with CR alone between its lines reads as one comment. That ends the review with a draft, and doesn't count as deleting every pick.

@@ -22,7 +22,9 @@ pub type Reason =
 // itself, because no file could be written.
 pub type Draft = saved(Path) | unsaved(Text)
 
-pub data GaveUp { reason: Reason, draft: Draft? = none }
+// `left` is a file that the editor changed before it failed. It may have been cut short, so it
+// never takes the draft's place.
+pub data GaveUp { reason: Reason, draft: Draft? = none, left: Path? = none }
 
 // Returns what's in the first sheet that's accepted, or in a review, in the one that ends it.
 pub fn edit_picks(event: Event, network: Network, mode: Mode) -> Event fails GaveUp {
@@ -88,7 +90,7 @@ pub fn edit_picks(event: Event, network: Network, mode: Mode) -> Event fails Gav
   }
 
   // Once a sheet has been reopened, giving up leaves a draft, unless the analyst emptied the sheet.
-  claim if fails GaveUp { reason, draft: none } {
+  claim if fails GaveUp { reason, draft: none, .. } {
     reason is :emptied or (user.any_editor.calls.size == 1 and reason is not :still_refused)
   }
 
@@ -102,24 +104,17 @@ pub fn edit_picks(event: Event, network: Network, mode: Mode) -> Event fails Gav
       and identical(draft, kept)
       and is_latest(text))
 
-  // A file that the editor left is named only if it was found to have something in it.
+  // A file that the editor left is named just when it's found to have something in it.
   claim after user.any_editor returned :draft_left(path, _) {
-    if fails GaveUp { draft: some(_), .. } and keep never called { has_bytes(path) returned true }
+    fails GaveUp { left, .. } and match left {
+      some(named) => named == path and has_bytes(path) returned true
+      none => has_bytes(path) returned false
+    }
   }
 
-  // A file that the editor left has the latest edits, so it's the draft, unless a review finds it
-  // empty.
-  claim after user.any_editor returned :draft_left(path, _) {
-    fails GaveUp { draft: some(draft), .. }
-      and (identical(draft, Draft.saved(path))
-        or (mode == :review and has_bytes(path) returned false))
-  }
-
-  // Any other draft is the last sheet that was reopened, or one whose line endings were mended.
+  // A draft is the last sheet that was reopened, or one whose line endings were mended.
   claim if fails GaveUp { draft: some(draft), .. } {
-    (last keep returned kept and identical(kept, draft))
-      or (last user.any_editor returned :draft_left(path, _)
-        and identical(draft, Draft.saved(path)))
+    last keep returned kept and identical(kept, draft)
   }
 
   claim before keep(kept) {
@@ -146,7 +141,7 @@ pub fn edit_picks(event: Event, network: Network, mode: Mode) -> Event fails Gav
 
     edited = open_editor(shown) catch e {
       // A reopened sheet holds edits that are nowhere else.
-      if is_reopened and not has_edits(e.draft, mode) { fail GaveUp { ..e, draft: keep(shown) } }
+      if is_reopened { fail GaveUp { ..e, draft: keep(shown) } }
       fail e
     }
 
@@ -206,13 +201,7 @@ fn ends_review(latest: Noted, opened: Str, accepted: Event) -> Bool {
     and accepted.depth == latest.event.depth
 }
 
-// An editor that dies while it saves can leave an empty file, which mustn't take the place of a
-// review's earlier rounds.
-fn has_edits(draft: Draft?, mode: Mode) -> Bool {
-  some(:saved(path)) = draft else return false
-  mode == :single or has_bytes(path)
-}
-
+// An editor that dies while it saves can leave an empty file.
 fn has_bytes(path: Path) -> Bool {
   found = io.stat(path) catch _ { return false }
   found is some(file) and file.size > 0
@@ -232,7 +221,10 @@ fn run_editor(text: Str) -> Text fails GaveUp {
     :saved(edited) => edited
     :no_editor => fail GaveUp { reason: :no_editor }
     :failed(status) => fail GaveUp { reason: :editor_failed(status) }
-    :draft_left(path, status) => fail GaveUp { reason: :editor_failed(status), draft: :saved(path) }
+    :draft_left(path, status) => fail GaveUp {
+      reason: :editor_failed(status),
+      left: if has_bytes(path) { path } else { none },
+    }
   }
 }
 

@@ -84,7 +84,13 @@ fn stop_for(gave_up: GaveUp, mode: sheet.Mode) -> Stop {
 
   outcome = if mode == :review { "there's no report" } else { "nothing was relocated" }
   var message = "{gave_up.reason.message()}, so {outcome}"
-  if gave_up.draft is some(draft) { message += ". {hand_over(draft)}" }
+  match (gave_up.draft, gave_up.left) {
+    (none, none) => {}
+    (some(draft), none) => message += ". {hand_over(draft)}"
+    (none, some(left)) => message += ". {hand_over(:saved(left))}"
+    (some(draft), some(left)) => message += ". {hand_over_both(draft, left)}"
+  }
+
   Stop { exit: :gave_up, message }
 }
 
@@ -97,6 +103,19 @@ fn hand_over(draft: Draft) -> Text {
       "Your edits couldn't be saved, and are printed above"
     }
   }
+}
+
+// As `hand_over`, for a reopened sheet and the file that a failed editor made of it.
+fn hand_over_both(reopened: Draft, left: Path) -> Text {
+  place: Text = match reopened {
+    :saved(path) => "in {path} (with your earlier edits)"
+    :unsaved(text) => {
+      io.print_error(text)
+      "printed above (it couldn't be saved)"
+    }
+  }
+
+  "The sheet as it reopened is {place}, and what the editor left is in {left}"
 }
 
 fn refuse_input_as_out(options: Options) {

@@ -119,8 +119,10 @@ test "giving up on a refused sheet relocates nothing, and keeps the edits" with 
     outcome = run_command("{command} -o mended")
     expect read_file("mended") is none
     expect outcome.exit_code == 1 and outcome.stdout == "" and read_file("shown-3") is none
-    expect outcome.stderr.starts_with("picksheet: {reason}, so nothing was relocated. Your edits")
-    expect draft_named_in(outcome.stderr).contains("01.800Z  0.500  # REFUSED")
+    (lead, count) = if second.contains("EGG") { ("The sheet as", 2) } else { ("Your edits", 1) }
+    expect outcome.stderr.starts_with("picksheet: {reason}, so nothing was relocated. {lead}")
+    expect files_named_in(outcome.stderr).size == count
+    expect files_named_in(outcome.stderr).all(text => text.contains("01.800Z  0.500  # REFUSED"))
   })
 }
 
@@ -285,7 +287,7 @@ test "a refused round has no notes, and a failed editor keeps every round's edit
   })
 }
 
-test "however a review is given up after a change, the draft has the latest edits" with scenarios {
+test "however a review is given up after a change, a file has the latest edits" with scenarios {
   (second, latest) = each(
     ("exit 1", "04.574"),
     ("04.574 => 04.600\nexit 1", "04.600"),
@@ -297,7 +299,8 @@ test "however a review is given up after a change, the draft has the latest edit
   with_example(["06.191 => 05.591", second], () => {
     outcome = run_command("{review} --out fixed.picks")
     expect outcome.exit_code == 1 and outcome.stdout == "" and read_file("fixed.picks") is none
-    expect ["05.591", latest].all(part => draft_named_in(outcome.stderr).contains(part))
+    named = files_named_in(outcome.stderr)
+    expect ["05.591", latest].all(part => named[named.size - 1].contains(part))
   })
 }
 
@@ -719,4 +722,25 @@ test "an empty file that a failed editor leaves is never named" with scenarios {
       expect files_named_in(outcome.stderr) == if is_reopened { [shown(2)] } else { [] }
     },
   )
+}
+
+test "a file that the editor changed and then failed on is named in the first round"
+    with scenarios {
+  with_example(["06.191 => 05.591\nexit 1"], () => {
+    outcome = run_command(each(command, review))
+    expect outcome.exit_code == 1 and files_named_in(outcome.stderr).size == 1
+    expect draft_named_in(outcome.stderr) == shown(1).replace("06.191", "05.591")
+  })
+}
+
+test "on a full disk, the reopened sheet is printed, and what's left is still named" {
+  gave_up = GaveUp {
+    reason: :editor_failed(:exited(1)),
+    draft: :unsaved("sheet"),
+    left: "cut.picks",
+  }
+
+  expect stop_for(gave_up, :single).message
+    .ends_with("is printed above (it couldn't be saved), and what the editor left is in cut.picks")
+  expect Stderr.write.calls.flat_map(call => call.args.bytes) == "sheet\n".bytes
 }

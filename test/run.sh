@@ -82,6 +82,16 @@ review_with 1 "sh editor"
 [ ! -s out ]
 expect_text drafts/edits-*.picks 05.591Z
 
+# So is one that fails partway through a save, and what it left is named as well.
+rm drafts/*
+cat > editor <<'END'
+if grep -q 05.591 "$1"; then truncate -s 300 "$1"; exit 1; fi
+sed -i s/06.191/05.591/ "$1"
+END
+review_with 1 "sh editor"
+expect_text err "The sheet as it reopened is in $(grep -l 05.591Z "$TMPDIR"/*) "
+expect_text err "what the editor left is in $(grep -L 05.591Z "$TMPDIR"/*)"
+
 expect_exit 3 sh -c '"$PROGRAM" event.picks -s stations.csv -m model.csv --show > /dev/full'
 expect_text err "the sheet wasn't printed"
 
