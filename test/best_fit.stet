@@ -1,6 +1,8 @@
 // Locates made-up events, and checks each origin against a slow search. It's a script because it
 // needs optimized code. To try other events: stet run test/best_fit.stet -- KIND FIRST COUNT [held]
 import cores
+import /src/earth { Place }
+import /src/report
 import ./made_up { Kind }
 import ./plain_search
 
@@ -53,8 +55,24 @@ fn fault_in(case: Case) -> Text? {
   }
 
   best = plain_search.best_source(event)
-  if shown.rms <= best.rms + half_ms { return none }
-  "the rms is {shown.rms}, but it's {best.rms} at {best.place} and {best.depth_km} km"
+  if shown.rms > best.rms + half_ms {
+    return "the rms is {shown.rms}, but it's {best.rms} at {best.place} and {best.depth_km} km"
+  }
+
+  is_marked = report.marks(origin, event.network.model).last() == "bearing unknown"
+  if is_marked != (kind == :borehole) { return "the bearing's mark is wrong" }
+  if kind == :borehole
+      and not is_due_north(origin.place, event.network.stations.sensor(event.picks[0].id).place) {
+    return "the origin isn't due north of the well"
+  }
+
+  none
+}
+
+// North leads over the pole, and down the meridian on the far side.
+fn is_due_north(place: Place, well: Place) -> Bool {
+  turn = (place.longitude - well.longitude).abs()
+  is_near(turn, 180.0, 1e-6) or (is_near(turn, 0.0, 1e-6) and place.latitude > well.latitude - 1e-9)
 }
 
 fn is_near(a: F64, b: F64, tolerance: F64) -> Bool { (a - b).abs() <= tolerance }

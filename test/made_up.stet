@@ -19,12 +19,13 @@ pub data Event {
 
 // Each kind but the first adds something that gives the misfit more false minima.
 pub type Kind =
-  | sparse   // four in five have three to five stations, against one in five of the other kinds
-  | row      // the stations are nearly in a line
-  | layered  // the model has many thin layers
-  | blunder  // a pick is up to 10 s out
-  | deep     // the source is 20 to 300 km down
-  | outside  // the source is up to ten times as far out as the stations
+  | sparse    // four in five have three to five stations, against one in five of the other kinds
+  | row       // the stations are nearly in a line
+  | layered   // the model has many thin layers
+  | blunder   // a pick is up to 10 s out
+  | deep      // the source is 20 to 300 km down
+  | outside   // the source is up to ten times as far out as the stations
+  | borehole  // the stations are one above another, down to 3 km
 
 const s_chances = [0.0, 0.4, 0.7, 0.9]
 const weights: [Weight; 3] = [0.25, 0.5, 1]
@@ -86,17 +87,24 @@ fn draw_event(edit rng: Rng, kind: Kind) -> Event {
   count = if is_sparse { rng.between(3, 5) } else { rng.between(6, 24) }
   row_km = if kind == :row { radius_km * any_scale(edit rng, 0.001, 0.1) } else { 0.0 }
   for index in 0..count {
-    site = if kind == :row {
+    site = if kind == :borehole {
+      center
+    } else if kind == :row {
       center.moved(between(edit rng, -radius_km, radius_km), between(edit rng, -row_km, row_km))
     } else {
       km = radius_km * rng.float().sqrt()
       any_bearing(edit rng, center, km)
     }
 
-    sensor = Sensor {
-      place: site,
-      depth_km: if rng.chance(0.4) { 0.0 } else { between(edit rng, -2.5, 0.3) },
+    sensor_km = if kind == :borehole {
+      between(edit rng, -0.5, 3.0)
+    } else if rng.chance(0.4) {
+      0.0
+    } else {
+      between(edit rng, -2.5, 0.3)
     }
+
+    sensor = Sensor { place: site, depth_km: sensor_km }
 
     station: Code = "S{index}"
     sensors[(station, "HHZ")] = sensor
