@@ -14,7 +14,6 @@
 8. However many rounds I take, the report and `--out` are what one edit straight to my final sheet gives.
 9. I never lose an earlier round's edits, unless I delete every pick. If the editor fails on a reopened sheet, I'm handed that whole sheet.
 10. An origin that's marked `depth held as asked` has exactly the depth that I gave.
-11. With no depth line, every answer is what it was before a depth could be held.
 
 ## Other rules
 - An S is compared with every P at its station, on any channel and even at weight 0. The comment goes on the S line. An S at exactly the time of its P is accepted.
@@ -29,6 +28,7 @@
 - The editor draws on the terminal, if there is one, even when the report is redirected. It reads the tool's standard input, so that a script can drive it.
 - The fit minimizes the sum of weight × residual². One phase on two channels of a station is two picks in the fit, but one arrival toward the four that are needed.
 - If two sources fit equally well, as often happens with just four arrivals, the origin is the one nearer to the first station to record the event. The report doesn't mention the other.
+- A borehole's picks are at one place even if a longitude is written two ways, as -10 and 350 are, or any two at a pole. Sensors that are a centimeter apart aren't. Due north goes on over the pole.
 - A free depth stays between the model's top and 800 km, and the report marks one that's held at either. The first layer reaches up to any station above it.
 - Times are counted without leap seconds. So a pick at `23:59:60` is refused, and picks on either side of one are taken to be a second closer than they were.
 - Codes are case-sensitive ASCII with no space or `#`. Times are kept to the microsecond and begin at the year 1. Weights have at most three decimals, and residuals are rounded to the millisecond.

@@ -35,7 +35,18 @@ pub fn Place.frame(self) -> Frame {
 // Moves by about these distances. For a short move, the error is under 1%.
 pub fn Place.moved(self, north_km: F64, east_km: F64) -> Place {
   frame = @frame()
-  up = @up().scale(equator_radius_km) + frame.north.scale(north_km) + frame.east.scale(east_km)
+  facing(@up().scale(equator_radius_km) + frame.north.scale(north_km) + frame.east.scale(east_km))
+}
+
+// The place that's about as far away as `other`, but due north, and over the pole if need be. One
+// that's due north already stays where it is.
+pub fn Place.north_as_far_as(self, other: Place) -> Place {
+  (here, there) = (@up(), other.up())
+  facing(here.scale(here.dot(there)) + @frame().north.scale(here.cross(there).length()))
+}
+
+// The place where this direction is straight up.
+fn facing(up: Vec3<F64>) -> Place {
   Place {
     latitude: up.z.atan2(up.x.hypot(up.y)).to_degrees(),
     longitude: up.y.atan2(up.x).to_degrees(),
@@ -56,6 +67,10 @@ pub fn Frame.distance<T: Float>(self, north_km: T, east_km: T, target: Point) ->
 }
 
 pub fn Place.km_to(self, other: Place) -> F64 { @frame().distance(0.0, 0.0, other.point()) }
+
+// Longitudes of -10 and 350 are the same, and so are any two at a pole. A micrometer covers the
+// rounding in that.
+pub fn Place.is_same_as(self, other: Place) -> Bool { @km_to(other) < 1e-9 }
 
 // In degrees clockwise from north, from 0 to 360.
 pub fn Place.azimuth_to(self, other: Place) -> F64 {

@@ -14,9 +14,10 @@ pub data Origin {
   time: Moment,
   place: Place,
   depth_km: F64,
-  rms_seconds: F64,  // weighted
-  nearest_km: F64,   // from the epicenter to the nearest station that has a weight
-  is_held: Bool,     // whether the depth is one that the analyst gave
+  rms_seconds: F64,                  // weighted
+  nearest_km: F64,                   // from the epicenter to the nearest station that has a weight
+  is_held: Bool,                     // whether the depth is one that the analyst gave
+  is_bearing_unknown: Bool = false,  // whether every pick with a weight is from one place
 }
 
 // A residual is rounded once, to the millisecond, so that sums of printed residuals are exact.
@@ -67,11 +68,13 @@ fn Network.best_fit(self, used: [Pick], depth: HeldKm?) -> Origin {
   claim is_held_at(result, depth)
 
   first = used[0]
+  first_station = @stations.sensor(first.id).place
   fit = Fit {
     model: @model,
     arrivals: used.map(pick => @arrival(pick, first.time)),
-    first_station: @stations.sensor(first.id).place,
+    first_station,
     held_km: depth.map(km => F64(km)),
+    is_borehole: used.all(pick => first_station.is_same_as(@stations.sensor(pick.id).place)),
   }
 
   best = fit.search()
@@ -86,6 +89,7 @@ fn Network.best_fit(self, used: [Pick], depth: HeldKm?) -> Origin {
     rms_seconds: best.misfit.sqrt(),
     nearest_km: distances.min() else panic("there are arrivals"),
     is_held: depth is not none,
+    is_bearing_unknown: fit.is_borehole,
   }
 }
 
@@ -115,11 +119,14 @@ fn Arrival.delay<T: Elementary>(
 }
 
 // `first_station` is the first to record the event. With `held_km`, every trial is at that depth.
+// In a borehole, all of the arrivals are at one place. Every bearing from it then fits alike, so
+// every trial is due north.
 type Fit {
   model: read velocity.Model,
   arrivals: List<Arrival>,
   first_station: Place,
   held_km: F64?,
+  is_borehole: Bool,
 }
 
 // A source, with the origin time that suits it best and the weighted mean of its squared residuals.
@@ -139,8 +146,10 @@ spec fn Fit.holds(self, trial: Trial) -> Bool {
 
 // The best origin time is the weighted mean of the delays, which leaves three unknowns to solve
 // for.
-fn Fit.trial(self, place: Place, wanted_depth_km: F64) -> Trial {
+fn Fit.trial(self, wanted_place: Place, wanted_depth_km: F64) -> Trial {
   claim @holds(result)
+
+  place = if @is_borehole { @first_station.north_as_far_as(wanted_place) } else { wanted_place }
 
   // A source can't be in the air.
   depth_km = @held_km else wanted_depth_km.clamp(@model.top_km, max_depth_km)
@@ -360,9 +369,7 @@ const same_depth_km = 0.005
 fn Fit.search(self) -> Trial {
   claim @holds(result)
 
-  frame = @first_station.frame()
-  radius = @arrivals.sum(arrival => frame.distance(0.0, 0.0, arrival.point)) / F64(@arrivals.size)
-
+  radius = @radius_km()
   var best = @scatter(@first_station, radius)
   best = @better(best, @scatter(best.place, radius))
   if @held_km is not none { return @search_held(best, radius) }
@@ -382,6 +389,17 @@ fn Fit.search(self) -> Trial {
   }
 
   @slide(best)
+}
+
+// A borehole has no width to go by, and no slope leads away from it, so starts there would stay.
+const borehole_radius_km = 10.0
+
+// How far out to scatter starts: the stations' mean distance from the first.
+fn Fit.radius_km(self) -> F64 {
+  if @is_borehole { return borehole_radius_km }
+
+  frame = @first_station.frame()
+  @arrivals.sum(arrival => frame.distance(0.0, 0.0, arrival.point)) / F64(@arrivals.size)
 }
 
 // As multiples of the network's radius.

@@ -303,3 +303,36 @@ test "any geometry, times and model give an origin on Earth, and residuals" (
   // With equal weights, the best origin time makes the residuals cancel, but for their rounding.
   expect picks.sum(one => odd.residual(origin, one)).abs() <= 0.003
 }
+
+// The ticket's three sensors, whose exact picks are from 5 km away and 2 km deep. Each has its own
+// latitude and longitude.
+fn borehole_origin(sites: [Str; 3]) -> Origin {
+  (sample, picks) = sparse_event(
+    "0,6,3.5",
+    """
+      W1  {sites[0]}      0  P   898  1
+      W1  {sites[0]}      0  S  1539  1
+      W2  {sites[1]}   -750  P   859  1
+      W2  {sites[1]}   -750  S  1473  1
+      W3  {sites[2]}  -1500  P   837  1
+      W3  {sites[2]}  -1500  S  1436  1
+      """,
+  )
+
+  sample.locate(picks)
+}
+
+test "a borehole is one place however its longitude is written, and north leads over a pole" {
+  (sites, latitude, longitude) = each(
+    (["46 -10", "46 350", "46 -10"], 46.045, -10.0),
+    (["0 180", "0 -180", "0 180"], 0.045, 180.0),
+    (["89.99 7"; 3], 89.965, -173.0),
+    (["-90 0", "-90 135", "-90 30"], -89.955, 30.0),
+  )
+
+  origin = borehole_origin(sites)
+  expect origin.is_bearing_unknown and origin.rms_seconds < 0.0005
+  expect km_between(origin.place, Place { latitude, longitude }) < 0.05
+}
+
+expect not borehole_origin(["46 7", "46 7", each("46.000001 7", "46 7.000001")]).is_bearing_unknown

@@ -54,6 +54,8 @@ pub fn marks(origin: Origin, model: velocity.Model) -> List<Text> {
     not result.has("depth held at the model's top") and not result.has("depth held at its limit")
   }
 
+  claim (result.last() == "bearing unknown") == origin.is_bearing_unknown
+
   var found = List<Text>()
 
   if origin.is_held {
@@ -67,6 +69,8 @@ pub fn marks(origin: Origin, model: velocity.Model) -> List<Text> {
   if origin.nearest_km > velocity.local_km {
     found.push("doubtful: {origin.nearest_km.to_fixed(0)} km from the nearest station")
   }
+
+  if origin.is_bearing_unknown { found.push("bearing unknown") }
 
   found
 }

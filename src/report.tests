@@ -90,6 +90,22 @@ test "a depth that was asked for has its own mark, in place of those two" {
     == ["depth held as asked", "doubtful: 151 km from the nearest station"]
 }
 
+test "an unknown bearing is the last mark" {
+  sample = network()
+  origin = Origin {
+    ..sample.locate(event()),
+    depth_km: 0.0,
+    nearest_km: 151.0,
+    is_bearing_unknown: true,
+  }
+
+  expect marks(origin, sample.model) == [
+    "depth held at the model's top",
+    "doubtful: 151 km from the nearest station",
+    "bearing unknown",
+  ]
+}
+
 test "every depth that can be held is printed as it was given" {
   origin = network().locate(event(), 5)
   for hundredths in -1500..=80_000 {
