@@ -199,3 +199,32 @@ test "an S in a leap second isn't accepted before the next day's P" {
   leap = "ALD HHN S 2016-12-31T23:59:60.9Z 1\nALD HHZ P 2017-01-01T00:00:00.1Z 1"
   expect verdict(base + leap) is :refused(_)
 }
+
+table Ending | text: Str {
+  lf         | "\n"
+  cr_lf      | "\r\n"
+  cr         | "\r"
+}
+
+fn event_or_fault(text: Str) -> Text {
+  picks.write(picks.read_event(text)) catch e { "line {e.line_number}: {e.message}" }
+}
+
+test "a sheet or an event reads the same, whichever ending each line has" (
+  lines: List<(List<Piece>, Ending)>,
+) {
+  var plain = Text(base), mixed = base.replace("\n", each(Ending.all).text)
+  for (pieces, ending) in lines {
+    line = sheet_of(pieces.filter(piece => piece != :line_end))
+
+    // A CR and then an LF are one ending, and not an empty line.
+    if mixed.ends_with("\r") and line == "" and ending == :lf { continue }
+
+    plain += "{line}\n"
+    mixed += "{line}{ending.text}"
+  }
+
+  mode = each(Mode.all)
+  expect verdict(mixed, mode) == verdict(plain, mode)
+  expect event_or_fault(mixed) == event_or_fault(plain)
+}
