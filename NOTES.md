@@ -22,6 +22,7 @@
 - An event's file with a malformed or repeated line is a bad input, and the editor doesn't open.
 - Commenting out every pick is the same as deleting them, in a review too. Either cancels with no draft, even if a valid depth line is left.
 - A refusal's comment runs from `# REFUSED:` to the next `#`, or to the line's end if that was deleted. It's rewritten each time, so a change inside it counts as no change. What's typed after it is kept, as a comment.
+- A sheet reopens with LF endings, whichever it was saved with. In a CSV file, a CR alone doesn't end a line.
 - Comments in the event's file aren't copied to the sheet, and those in the sheet aren't copied to `--out`.
 - The corrected picks are saved only if `--out` is given. After an edit it replaces a file that's there, but is refused if it's one of the inputs. It can't be a named pipe. If it can't be saved, the report is still printed.
 - A run has no edit if it ends on the event's picks and depth, whatever their order, spelling and comments, and whatever rounds came between. What `--out` holds is then compared byte for byte, just before the save, so the same picks in another order count as something else.
@@ -51,4 +52,3 @@ With `--review` or `--show`:
 - `moved` includes depth, and compares with the last origin that was shown, even if refusals came between.
 - A review ends when a sheet that showed an origin is accepted with the same picks and the same held depth or none, in any order and with any comments. A mended sheet always reopens, even with the picks that were last shown.
 - The tool itself ignores Ctrl-C during a review. It still reaches the editor, and one that it ends counts as having failed. Being killed in any other way while it relocates loses the edits.
-- A review's sheet that's saved with CR alone between its lines reads as one comment. That ends the review with a draft, and doesn't count as deleting every pick.

@@ -15,7 +15,6 @@ pub type Reason =
   | editor_failed(exec.ExitStatus)
   | file_failed(Text)
   | emptied
-  | bare_returns
   | still_refused
 
 // Where the analyst's edits are, once a session has ended without them. `unsaved` has the sheet
@@ -112,18 +111,12 @@ pub fn edit_picks(event: Event, network: Network, mode: Mode) -> Event fails Gav
     }
   }
 
-  // A draft is the last sheet that was reopened, or one whose line endings were mended.
+  // A draft is the last sheet that was reopened.
   claim if fails GaveUp { draft: some(draft), .. } {
     last keep returned kept and identical(kept, draft)
   }
 
-  claim before keep(kept) {
-    is_latest(kept)
-      or (mode == :review
-        and last user.any_editor returned :saved(text)
-        and sheet.judge(text, network, mode) == :emptied
-        and kept == text.replace("\r", "\n"))
-  }
+  claim before keep(kept) { is_latest(kept) }
 
   // The last sheet that had notes. It outlasts a refusal, so that the next can say what moved.
   var noted: Noted? = if mode == :review { notes.add(sheet.write(event), network) } else { none }
@@ -157,15 +150,7 @@ pub fn edit_picks(event: Event, network: Network, mode: Mode) -> Event fails Gav
         shown = next.text
         noted = next
       }
-      :emptied => {
-        // With CR alone between its lines, a whole sheet reads as one comment.
-        mended = edited.replace("\r", "\n")
-        if mode == :review and sheet.judge(mended, network, mode) != :emptied {
-          fail GaveUp { reason: :bare_returns, draft: keep(mended) }
-        }
-
-        fail GaveUp { reason: :emptied }
-      }
+      :emptied => fail GaveUp { reason: :emptied }
       :refused(commented) => {
         // Without this, an editor that returns at once would be reopened forever. Comparing after
         // the comments are rewritten ignores any change to those, or to the line endings.
@@ -248,7 +233,6 @@ pub fn Reason.message(self) -> Text {
     :editor_failed(_) => "the editor couldn't be run"
     :file_failed(message) => "the sheet couldn't be passed to or from the editor: {message}"
     :emptied => "the sheet has no picks"
-    :bare_returns => "the sheet's lines end with CR alone"
     :still_refused => "the refused sheet was closed with no change"
   }
 }

@@ -291,9 +291,8 @@ test "however a review is given up after a change, a file has the latest edits" 
   (second, latest) = each(
     ("exit 1", "04.574"),
     ("04.574 => 04.600\nexit 1", "04.600"),
-    ("clear\nexit 1", "04.574"),                 // died while it saved
-    ("04.574 => 04.600\n\\n => \\r", "04.600"),  // saved with CR alone
-    ("04.574 => 01.574", "01.574"),              // refused, and then closed with no change
+    ("clear\nexit 1", "04.574"),     // died while it saved
+    ("04.574 => 01.574", "01.574"),  // refused, and then closed with no change
   )
 
   with_example(["06.191 => 05.591", second], () => {
@@ -880,6 +879,15 @@ test "a CR alone counts in line numbers" with scenarios {
         exit_code: 2,
         stderr: "picksheet: event: line 4: {picks.Malformed.columns.message}\n",
       }
+  })
+}
+
+test "a review's edit that's saved with CR endings reopens, and is in the draft" with scenarios {
+  with_example(["06.191 => 05.591", "04.574 => 04.600\n\\n => \\r", "exit 1"], () => {
+    outcome = run_command(review)
+    expect outcome.exit_code == 1 and draft_named_in(outcome.stderr) == shown(3)
+    expect picks.read_event(shown(3))
+      == picks.read_event(mended_event().replace("04.574", "04.600"))
   })
 }
 

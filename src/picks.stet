@@ -49,6 +49,14 @@ fn is_code(text: Str) -> Bool {
 
 pub fn PickId.label(self) -> Text { "{@station} {@channel} {@phase.letter}" }
 
+// The lines of an event's file or a sheet. Each ends with LF, CR LF or a CR alone.
+pub fn split_lines(text: Str) -> List<Text> {
+  claim every line in result { not line.has('\n') }
+
+  with_line_feeds = text.replace("\r\n", "\n").replace("\r", "\n")
+  with_line_feeds.trim_prefix("\u{feff}").lines().map(line => Text(line))
+}
+
 // Reads one line. A comment runs from # to the end of the line.
 pub fn read_line(line: Str) -> Line {
   (content, _) = line.cut('#')
@@ -108,7 +116,7 @@ pub fn read_event(text: Str) -> Event {
 
   var picks = List<Pick>(), seen = Set<PickId>()
   var depth: HeldKm? = none
-  for index, line in text.trim_prefix("\u{feff}").lines() {
+  for index, line in split_lines(text) {
     invariant has_distinct_ids(picks) and every pick in picks { seen.has(pick.id) }
 
     line_number = index + 1

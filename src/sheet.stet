@@ -230,10 +230,10 @@ fn with_comments(texts: [Text], problems: [Problem?], stations: Stations) -> Lis
 
 // The sheet's lines, less our own comments.
 pub fn typed_lines(text: Str, mode: Mode) -> List<Text> {
-  claim result == text.trim_prefix("\u{feff}").lines().filter_map(line => without_ours(line, mode))
+  claim result == picks.split_lines(text).filter_map(line => without_ours(line, mode))
   claim every line in result { not line.has('\n') }
 
-  text.trim_prefix("\u{feff}").lines().filter_map(line => without_ours(line, mode))
+  picks.split_lines(text).filter_map(line => without_ours(line, mode))
 }
 
 spec fn is_ours_at(line: [u8], at: Int, mode: Mode) -> Bool {
