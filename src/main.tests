@@ -1,10 +1,12 @@
 // These tests run the real main on a simulated machine.
+import file_details
 import server/scenarios { CommandResult, read_file, run_command, start_command, write_file }
 import ./samples
 
 // Stands in for the shell that runs the editor. In its Nth run, it copies the sheet to shown-N.
 // Then it does what each line of keys-N says: "OLD => NEW", "clear", "cut" (to 300 bytes), "paste",
-// "draw" or "exit 1". In OLD and NEW, \n and \r stand for LF and CR.
+// "draw", "link FILE" (from fixed.picks) or "exit 1". In OLD and NEW, \n and \r stand for LF and
+// CR.
 fn fake_editor(_program: Str) -> u8 {
   follow_keys() catch e { io.report(99, "fake editor: {e}") }
 }
@@ -27,6 +29,11 @@ fn follow_keys() -> u8 {
 
     if step == "cut" {
       io.save(sheet_file, text.first_bytes(300))
+      continue
+    }
+
+    if step.strip_prefix("link ") is some(target) {
+      file_details.make_symlink(system.any_path(target), "fixed.picks")
       continue
     }
 
@@ -898,5 +905,17 @@ test "a sheet that's mended and saved with CR endings is relocated" with scenari
     expect outcome.exit_code == 0 and times_opened() == rounds
     expect outcome.stdout.lines()[2]
       == "new     2027-01-07T08:15:00.000Z   46.2000     7.4200      7.50  0.000"
+  })
+}
+
+test "an --out that's made a link to an input during the edit isn't written" with scenarios {
+  input = each("event", "stations", "model")
+  with_example(["06.191 => 05.591\nlink {input}"], () => {
+    before = read_file(input)
+    outcome = run_command("{each(command, review)} --out fixed.picks")
+    expect read_file(input) == before
+    expect outcome.exit_code == 3 and outcome.stdout.contains("moved -0.6 s")
+    expect outcome.stderr
+      == "picksheet: the picks weren't saved: fixed.picks: --out can't be one of the input files\n"
   })
 }
