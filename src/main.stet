@@ -38,7 +38,8 @@ claim never uses notes.add except [editing.edit_picks, show]
 // Only `run` saves to a file that the analyst named. The others are new files in the temp folder.
 claim never uses files except [files.read, io.save, io.save_private, user.any_editor]
 claim never uses io.save_private except [editing.keep, user.any_editor]
-claim never uses io.save except [run]
+claim never uses io.save except [save_picks]
+claim never uses save_picks except [run]
 
 table Exit    | code: u8 {
   gave_up     | 1
@@ -150,7 +151,11 @@ fn holds_other_than(path: Path, text: Str) -> Bool {
 
 type NotSaved { message: Text }
 
-fn save_picks(out: Path, event: Event, edited: Event) fails NotSaved {
+fn save_picks(out: Path, options: Options, event: Event, edited: Event) fails NotSaved {
+  // What's saved to was found to be no input in this very call, so no editor has run since.
+  claim before io.save(path, _, _) { is_no_input(path, options) }
+  claim never uses programs
+
   text = picks.write(edited)
   {
     if edited.is_same_as(event) and holds_other_than(out, text) {
@@ -235,7 +240,7 @@ fn run(options: Options) {
 
   var faults = List<Text>()
   if options.out is some(out) {
-    save_picks(out.path(), event, edited) catch e { faults.push(e.message) }
+    save_picks(out.path(), options, event, edited) catch e { faults.push(e.message) }
   }
 
   is_saved = options.out is not none and faults.is_empty()
