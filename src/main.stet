@@ -35,7 +35,8 @@ Options is cli.Cli {
 claim never uses locator.Network.locate except [changes.compare, notes.add]
 claim never uses notes.add except [editing.edit_picks, show]
 
-// Only `run` saves to a file that the analyst named. The others are new files in the temp folder.
+// Only `save_picks` saves to a file that the analyst named. The others are new files in the temp
+// folder.
 claim never uses files except [files.read, io.save, io.save_private, user.any_editor]
 claim never uses io.save_private except [editing.keep, user.any_editor]
 claim never uses io.save except [save_picks]
@@ -151,23 +152,29 @@ fn holds_other_than(path: Path, text: Str) -> Bool {
 
 type NotSaved { message: Text }
 
-fn save_picks(out: Path, options: Options, event: Event, edited: Event) fails NotSaved {
+fn not_saved(reason: Str) -> NotSaved { NotSaved { message: "the picks weren't saved: {reason}" } }
+
+// Saves the edited picks to --out, if it was given.
+fn save_picks(options: Options, event: Event, edited: Event) fails NotSaved {
   // What's saved to was found to be no input in this very call, so no editor has run since.
   claim before io.save(path, _, _) { is_no_input(path, options) }
   claim never uses programs
 
-  text = picks.write(edited)
-  {
-    if edited.is_same_as(event) and holds_other_than(out, text) {
-      fail NotSaved {
-        message: "--out was kept, since you changed nothing and {out} holds something else",
-      }
-    }
+  out = options.out else return
+  refuse_input_as_out(options) catch stop { fail not_saved(stop.message) }
 
-    io.save(out, text)
-  } catch io.Error(e) {
-    fail NotSaved { message: "the picks weren't saved: {e.unquoted()}" }
+  text = picks.write(edited)
+  is_kept = (edited.is_same_as(event) and holds_other_than(out.path(), text)) catch e {
+    fail not_saved(e.unquoted())
   }
+
+  if is_kept {
+    fail NotSaved {
+      message: "--out was kept, since you changed nothing and {out.path()} holds something else",
+    }
+  }
+
+  io.save(out.path(), text) catch e { fail not_saved(e.unquoted()) }
 }
 
 fn run(options: Options) {
@@ -231,7 +238,7 @@ fn run(options: Options) {
   refuse_depth_out_of_range(options.event, event, network)
   refuse_input_as_out(options)
 
-  // The claims on the editor and on the save both rest on this.
+  // The claim that the editor doesn't open for such an --out rests on this.
   prove if options.out is some(out) { is_no_input(out.path(), options) }
 
   mode: sheet.Mode = if options.review { :review } else { :single }
@@ -239,9 +246,7 @@ fn run(options: Options) {
   comparison = changes.compare(network, event, edited)
 
   var faults = List<Text>()
-  if options.out is some(out) {
-    save_picks(out.path(), options, event, edited) catch e { faults.push(e.message) }
-  }
+  save_picks(options, event, edited) catch e { faults.push(e.message) }
 
   is_saved = options.out is not none and faults.is_empty()
   io.write_stdout(report.write(comparison, network.model)) catch e {

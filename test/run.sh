@@ -106,6 +106,15 @@ for link in soft hard; do
   expect_text err "$link: --out can't be one of the input files"
 done
 
+# So is one that's made while the editor is open.
+for link in "ln -s event.picks" "ln stations.csv"; do
+  expect_exit 3 env EDITOR="$link late; sed -i s/06.191/05.591/" \
+    "$PROGRAM" event.picks -s stations.csv -m model.csv -o late
+  expect_text out 'moved -0.6 s'
+  expect_text err "the picks weren't saved: late: --out can't be one of the input files"
+  rm late
+done
+
 # Looking at what --out holds doesn't wait on a pipe, or stop a device from being written.
 mkfifo pipe
 expect_exit 3 env EDITOR=true "$PROGRAM" event.picks -s stations.csv -m model.csv -o pipe
