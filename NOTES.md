@@ -1,7 +1,7 @@
 # Notes
 
 ## Open questions about the spec
-- **Does `depth 5.000` have too many decimals?** It's read as a weight is, by its value. So `5.000`, `+5` and `5e0` all hold the depth at 5.00, and `5.001` is refused. Nothing is rounded.
+None.
 
 ## Rules that must always hold
 1. Nothing is relocated from a sheet where a station's S comes before its P, or that names a channel that isn't in the station list.
@@ -12,7 +12,7 @@
 6. My input files are never changed, and a run with no edit never replaces what I saved before.
 7. A sheet's notes describe exactly the picks and the depth line that it opened with, and the origin that I finish on is the last one I was shown.
 8. However many rounds I take, the report and `--out` are what one edit straight to my final sheet gives.
-9. I never lose an earlier round's edits, unless I delete every pick. If the editor fails on a reopened sheet, I'm handed that whole sheet.
+9. I never lose an earlier round's edits, unless I delete every pick, the editor reports success on a save that's cut short, or the tool is killed. If the editor fails on a reopened sheet, I'm handed that whole sheet.
 10. An origin that's marked `depth held as asked` has exactly the depth that I gave.
 
 ## Other rules
@@ -36,6 +36,7 @@
 - To catch wrong units, speeds have to be from 0.01 to 20 km/s with vs below vp, layer tops from -15 to 800 km, and elevations from -15,000 to 9,000 m.
 
 With a depth line:
+- A depth is read as a weight is, by its value. So `5.000`, `+5` and `5e0` all hold it at 5.00, and `5.001` is refused. Nothing is rounded.
 - A depth line is any line whose first word is `depth`, in lower case, unless it has five columns. So `depth` and `depth 5 km` are depths that can't be read, and a station can still be called `depth`.
 - Each depth line after the first offends, even if it has the same depth or the first can't be read.
 - The event's line holds the old origin, and the sheet's holds the new one. Either is marked `depth held as asked` in place of the other two depth marks, and can still be marked as doubtful.
@@ -51,4 +52,4 @@ With `--review` or `--show`:
 - A listed station within 150 km gets a note for each phase that has no line there, on any channel and at any weight. Its first row gives its place and elevation. The order is nearest first, then by code, then P before S. The limit and the order use distances before they're rounded.
 - `moved` includes depth, and compares with the last origin that was shown, even if refusals came between.
 - A review ends when a sheet that showed an origin is accepted with the same picks and the same held depth or none, in any order and with any comments. A mended sheet always reopens, even with the picks that were last shown.
-- The tool itself ignores Ctrl-C during a review. It still reaches the editor, and one that it ends counts as having failed. Being killed in any other way while it relocates loses the edits.
+- The tool itself ignores Ctrl-C during a review. It still reaches the editor, and one that it ends counts as having failed.
