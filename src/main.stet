@@ -146,6 +146,8 @@ spec fn has_nothing_to_lose(path: Path, bytes: [u8]) -> Bool {
 
 // Whether a file with anything but `text` in it is at `path`. A pipe or a device is never read.
 fn holds_other_than(path: Path, text: Str) -> Bool {
+  claim if succeeds and not result { has_nothing_to_lose(path, text) }
+
   file = io.stat(path) else return false
   file.kind == :file and file.size != 0 and (file.size != text.size or io.read(path) != text.bytes)
 }

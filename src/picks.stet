@@ -106,6 +106,16 @@ pub fn in_time_order(picks: [Pick]) -> List<Pick> {
 
 // Whether the two have the same depth, and the same picks in any order.
 pub fn Event.is_same_as(self, other: Event) -> Bool {
+  claim if is_permutation(@picks, other.picks) and @depth == other.depth { result }
+  claim if result { @depth == other.depth }
+  claim if result {
+    every pick in @picks { other.picks.has(pick) }
+  }
+
+  claim if result {
+    every pick in other.picks { @picks.has(pick) }
+  }
+
   @depth == other.depth and Set.of(@picks) == Set.of(other.picks)
 }
 
