@@ -24,7 +24,7 @@ None.
 - A refusal's comment runs from `# REFUSED:` to the next `#`, or to the line's end if that was deleted. It's rewritten each time, so a change inside it counts as no change. What's typed after it is kept, as a comment.
 - A sheet reopens with LF endings, whichever it was saved with. In a CSV file, a CR alone doesn't end a line.
 - Comments in the event's file aren't copied to the sheet, and those in the sheet aren't copied to `--out`.
-- The corrected picks are saved only if `--out` is given. After an edit it replaces a file that's there, but is refused if it's one of the inputs, by a symbolic or a hard link too. That's a bad input before the editor opens, and a failed save afterward. It can't be a named pipe. If it can't be saved, the report is still printed.
+- The corrected picks are saved only if `--out` is given. After an edit, it replaces a file that's there. It can't be a named pipe, or one of the inputs, even by a hard link. If it can't be saved, the report is still printed.
 - A run has no edit if it ends on the event's picks and depth, whatever their order, spelling and comments, and whatever rounds came between. What `--out` holds is then compared byte for byte, just before the save, so the same picks in another order count as something else.
 - The editor draws on the terminal, if there is one, even when the report is redirected. It reads the tool's standard input, so that a script can drive it.
 - The fit minimizes the sum of weight × residual². One phase on two channels of a station is two picks in the fit, but one arrival toward the four that are needed.
