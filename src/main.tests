@@ -81,9 +81,19 @@ fn with_editor(keys: [Str], scene: fn()) {
 
 fn shown(turn: Int) -> Text { read_file("shown-{turn}") else panic("the editor opened") }
 
-fn draft_named_in(stderr: Str) -> Text {
-  path = stderr.trim_end().cut_text("Your edits are in ").1 else panic("a draft is named")
-  read_file(path) else panic("the draft exists")
+// What's in each file that a message hands over, in order. It expects the words that go with them.
+fn files_named_in(stderr: Str) -> List<Text> {
+  paths = stderr.words().filter(word => word.ends_with(".picks"))
+  match paths {
+    [] => {}
+    [path] => expect stderr.ends_with(". Your edits are in {path}\n")
+    [reopened, left] => expect stderr.ends_with(
+      ". The sheet as it reopened is in {reopened} (with your earlier edits), and what the editor left is in {left}\n"
+    )
+    else => panic("at most two files are named")
+  }
+
+  paths.map(path => read_file(path) else panic("a file that's named exists"))
 }
 
 test "an unchanged sheet gives the same origin, and no changes" with scenarios {
@@ -115,20 +125,21 @@ test "a sheet reopens until it's mended, and keeps the other edits" with scenari
 }
 
 test "giving up on a refused sheet relocates nothing, and keeps the edits" with scenarios {
-  (second, reason) = each(
-    ("", "the refused sheet was closed with no change"),
-    ("on HHZ => on BHZ", "the refused sheet was closed with no change"),  // only our comment
-    ("exit 1", "the editor exited with code 1"),
-    ("EGG => # EGG\nexit 1", "the editor exited with code 1"),
+  (unchanged, failed) =
+    ("the refused sheet was closed with no change", "the editor exited with code 1")
+  (second, reason, lead, file_count) = each(
+    ("", unchanged, "Your edits", 1),
+    ("on HHZ => on BHZ", unchanged, "Your edits", 1),  // only our comment
+    ("exit 1", failed, "Your edits", 1),
+    ("EGG => # EGG\nexit 1", failed, "The sheet as", 2),
   )
 
   with_editor(["04.800 => 01.800", second], () => {
     outcome = run_command("{command} -o mended")
     expect read_file("mended") is none
     expect outcome.exit_code == 1 and outcome.stdout == "" and read_file("shown-3") is none
-    (lead, count) = if second.contains("EGG") { ("The sheet as", 2) } else { ("Your edits", 1) }
     expect outcome.stderr.starts_with("picksheet: {reason}, so nothing was relocated. {lead}")
-    expect files_named_in(outcome.stderr).size == count
+    expect files_named_in(outcome.stderr).size == file_count
     expect files_named_in(outcome.stderr).all(text => text.contains("01.800Z  0.500  # REFUSED"))
   })
 }
@@ -137,7 +148,7 @@ test "what's typed at the end of a refused line is an edit, and is kept" with sc
   with_editor(["04.800Z  0.500 => 04.800Z", "\\nBRK =>  0.25\\nBRK"], () => {
     outcome = run_command(command)
     expect read_file("shown-3") is some(reopened) and reopened.contains(" 0.25")
-    expect draft_named_in(outcome.stderr).contains(" 0.25")
+    expect files_named_in(outcome.stderr) is [draft] and draft.contains(" 0.25")
   })
 }
 
@@ -220,8 +231,8 @@ test "if the report can't be printed, the edits are kept" with scenarios {
     tool.close_output()
     expect tool.wait_for_exit(1m) == 3
     expect tool.stderr().starts_with("picksheet: the report wasn't printed: ")
-    expect picks.read_event(draft_named_in(tool.stderr()))
-      == picks.read_event(event_text.replace("04.800", "04.900"))
+    expect files_named_in(tool.stderr()) is [draft]
+      and picks.read_event(draft) == picks.read_event(event_text.replace("04.800", "04.900"))
   })
 }
 
@@ -289,7 +300,7 @@ test "a refused round has no notes, and a failed editor keeps every round's edit
     expect not shown(3).contains("# FIT:") and shown(3).count("REFUSED") == 1
     expect shown(3).contains("01.574Z  0.500  # REFUSED: this S comes before")
     expect outcome.exit_code == 1 and outcome.stdout == "" and read_file("fixed.picks") is none
-    expect draft_named_in(outcome.stderr) == shown(3)
+    expect files_named_in(outcome.stderr) == [shown(3)]
     expect ["05.591", "01.574", "# checked BRK"].all(part => shown(3).contains(part))
   })
 }
@@ -385,7 +396,7 @@ test "after any rounds, the notes, the report and --out are those of one edit" (
     last = shown(times_opened())
     if last.contains("REFUSED") {
       expect outcome.exit_code == 1 and outcome.stdout == "" and read_file("reviewed") is none
-      expect draft_named_in(outcome.stderr) == last
+      expect files_named_in(outcome.stderr) == [last]
       return
     }
 
@@ -595,7 +606,7 @@ test "a depth that's out of range reopens the sheet, and is in the draft" with s
     expect times_opened() == 2
     expect shown(2) == "{shown(1)}depth 800.01  # REFUSED: {picks.Malformed.depth.message} #\n"
     expect outcome.exit_code == 1 and outcome.stdout == "" and read_file("fixed.picks") is none
-    expect draft_named_in(outcome.stderr) == shown(2)
+    expect files_named_in(outcome.stderr) == [shown(2)]
   })
 }
 
@@ -625,7 +636,7 @@ test "if the report can't be printed, the draft has the depth" with scenarios {
     tool = start_command(command)
     tool.close_output()
     expect tool.wait_for_exit(1m) == 3
-    expect draft_named_in(tool.stderr()).starts_with("depth 5.00\n")
+    expect files_named_in(tool.stderr()) is [draft] and draft.starts_with("depth 5.00\n")
   })
 }
 
@@ -698,12 +709,6 @@ test "a review whose edit is undone is a run with no edit" with scenarios {
   })
 }
 
-// What's in each file that a message names, in order.
-fn files_named_in(stderr: Str) -> List<Text> {
-  paths = stderr.words().filter(word => word.ends_with(".picks"))
-  paths.map(path => read_file(path) else panic("a file that's named exists"))
-}
-
 const mend_and_slip = "06.191 => 05.591\n04.574 => 01.574"
 
 test "a save that fails partway hands over the reopened sheet, and what's left" with scenarios {
@@ -711,8 +716,6 @@ test "a save that fails partway hands over the reopened sheet, and what's left" 
     outcome = run_command(each(command, review))
     expect outcome.exit_code == 1 and outcome.stdout == ""
     expect files_named_in(outcome.stderr) == [shown(2), shown(2).first_bytes(300)]
-    expect outcome.stderr.contains(". The sheet as it reopened is in ")
-    expect outcome.stderr.contains(", and what the editor left is in ")
     expect picks.read_event(shown(2))
       == picks.read_event(mended_event().replace("04.574", "01.574"))
   })
@@ -734,8 +737,8 @@ test "a file that the editor changed and then failed on is named in the first ro
     with scenarios {
   with_example(["06.191 => 05.591\nexit 1"], () => {
     outcome = run_command(each(command, review))
-    expect outcome.exit_code == 1 and files_named_in(outcome.stderr).size == 1
-    expect draft_named_in(outcome.stderr) == shown(1).replace("06.191", "05.591")
+    expect outcome.exit_code == 1
+    expect files_named_in(outcome.stderr) == [shown(1).replace("06.191", "05.591")]
   })
 }
 
@@ -892,7 +895,7 @@ test "a CR alone counts in line numbers" with scenarios {
 test "a review's edit that's saved with CR endings reopens, and is in the draft" with scenarios {
   with_example(["06.191 => 05.591", "04.574 => 04.600\n\\n => \\r", "exit 1"], () => {
     outcome = run_command(review)
-    expect outcome.exit_code == 1 and draft_named_in(outcome.stderr) == shown(3)
+    expect outcome.exit_code == 1 and files_named_in(outcome.stderr) == [shown(3)]
     expect picks.read_event(shown(3))
       == picks.read_event(mended_event().replace("04.574", "04.600"))
   })
