@@ -60,7 +60,28 @@ const event_text = """
 
   """
 
+// Keys for that event, each of which moves ALD's S. `misplace_s` puts it before its P.
+const delay_s = "04.800 => 04.900"
+const misplace_s = "04.800 => 01.800"
+const restore_s = "01.800 => 04.800"
+
+const delayed_event: Text = event_text.replace("04.800", "04.900")
+
+// Keys for the example. `mend` moves BRK's late S to where it belongs, and `undo` moves it back.
+// `slip` puts ALD's S before its P, and `repair` moves that back.
+const mend = "06.191 => 05.591"
+const undo = "05.591 => 06.191"
+const slip = "04.574 => 01.574"
+const repair = "01.574 => 04.574"
+const mend_and_slip = "{mend}\n{slip}"
+
+const mended_event: Text = samples.example_event.replace("06.191", "05.591")
+
+// Keys that add a line at the end of the example's sheet, which has no notes.
+fn add_last(line: Str) -> Text { "12.896Z  0.250 => 12.896Z  0.250\\n{line}" }
+
 const command = "event -s stations -m model"
+const review = "{command} --review"
 
 // `keys` is what the analyst does each time that the editor opens.
 fn with_editor(keys: [Str], scene: fn()) {
@@ -79,7 +100,32 @@ fn with_editor(keys: [Str], scene: fn()) {
   )
 }
 
+// As `with_editor`, on the files in example/.
+fn with_example(keys: [Str], scene: fn()) {
+  with_editor(keys, () => {
+    write_file("event", samples.example_event)
+    write_file("stations", samples.example_stations)
+    scene()
+  })
+}
+
+// Runs --show on this event, with the example's stations and a model that has this top.
+fn show_event(text: Str, top_km: Str = "0") -> CommandResult {
+  write_file("event", text)
+  write_file("model", samples.model_csv.replace("\n0,", "\n{top_km},"))
+  run_command("{command} --show")
+}
+
 fn shown(turn: Int) -> Text { read_file("shown-{turn}") else panic("the editor opened") }
+
+fn times_opened() -> Int {
+  var turns = 0
+  while read_file("shown-{turns + 1}") is not none { turns += 1 }
+  turns
+}
+
+// What --out holds once this event has been saved.
+fn saved_form(text: Str) -> Text { picks.write(picks.read_event(text)) }
 
 // What's in each file that a message hands over, in order. It expects the words that go with them.
 fn files_named_in(stderr: Str) -> List<Text> {
@@ -109,7 +155,7 @@ test "an unchanged sheet gives the same origin, and no changes" with scenarios {
 }
 
 test "a sheet reopens until it's mended, and keeps the other edits" with scenarios {
-  keys = ["04.800 => 01.800\nEGG => # EGG", "01.800 => 04.900\nDRU => DRX", "DRX => DRU"]
+  keys = ["{misplace_s}\nEGG => # EGG", "01.800 => 04.900\nDRU => DRX", "DRX => DRU"]
   with_editor(keys, () => {
     outcome = run_command(command)
     expect shown(2).count("REFUSED") == 1
@@ -134,7 +180,7 @@ test "giving up on a refused sheet relocates nothing, and keeps the edits" with 
     ("EGG => # EGG\nexit 1", failed, "The sheet as", 2),
   )
 
-  with_editor(["04.800 => 01.800", second], () => {
+  with_editor([misplace_s, second], () => {
     outcome = run_command("{command} -o mended")
     expect read_file("mended") is none
     expect outcome.exit_code == 1 and outcome.stdout == "" and read_file("shown-3") is none
@@ -168,7 +214,7 @@ test "an emptied sheet or a failed editor cancels" with scenarios {
 }
 
 test "an event that already has an S before its P reopens too" with scenarios {
-  with_editor(["", "01.800 => 04.800"], () => {
+  with_editor(["", restore_s], () => {
     write_file("event", event_text.replace("04.800", "01.800"))
     expect run_command(command).stdout.contains("moved +3 s") and shown(2).contains("REFUSED")
   })
@@ -197,10 +243,9 @@ test "a bad file or no editor is reported before anything opens" with scenarios 
 }
 
 test "saved picks are an event whose old origin is the one that was printed" with scenarios {
-  with_editor(["04.800 => 04.900"], () => {
+  with_editor([delay_s], () => {
     first = run_command("{command} --out mended").stdout.lines()
-    expect read_file("mended")
-      == picks.write(picks.read_event(event_text.replace("04.800", "04.900")))
+    expect read_file("mended") == saved_form(delayed_event)
 
     second = run_command("mended -s stations -m model").stdout.lines()
     expect second[1].replace("old", "new") == first[2]
@@ -208,7 +253,7 @@ test "saved picks are an event whose old origin is the one that was printed" wit
 }
 
 test "if the picks can't be saved, the report still shows them" with scenarios {
-  with_editor(["04.800 => 04.900"], () => {
+  with_editor([delay_s], () => {
     outcome = run_command("{command} --out gone/mended")
     expect outcome.exit_code == 3 and outcome.stdout.contains("04.900Z")
     expect outcome.stderr
@@ -217,7 +262,7 @@ test "if the picks can't be saved, the report still shows them" with scenarios {
 }
 
 test "with the report sent to a file, the editor still draws on the terminal" with scenarios {
-  with_editor(["draw\n04.800 => 01.800", "draw\n01.800 => 04.800"], () => {
+  with_editor(["draw\n{misplace_s}", "draw\n{restore_s}"], () => {
     tool = start_command(command, has_piped_output: true, has_terminal: true)
     expect tool.wait_for_exit(1m) == 0
     expect tool.terminal_output().words().list() == ["screen", "1", "screen", "2"]
@@ -226,13 +271,13 @@ test "with the report sent to a file, the editor still draws on the terminal" wi
 }
 
 test "if the report can't be printed, the edits are kept" with scenarios {
-  with_editor(["04.800 => 04.900"], () => {
+  with_editor([delay_s], () => {
     tool = start_command(command)
     tool.close_output()
     expect tool.wait_for_exit(1m) == 3
     expect tool.stderr().starts_with("picksheet: the report wasn't printed: ")
     expect files_named_in(tool.stderr()) is [draft]
-      and picks.read_event(draft) == picks.read_event(event_text.replace("04.800", "04.900"))
+      and picks.read_event(draft) == picks.read_event(delayed_event)
   })
 }
 
@@ -253,23 +298,6 @@ test "--show with an option for editing is a bad input" with scenarios {
   })
 }
 
-const review = "{command} --review"
-
-// As `with_editor`, on the files in example/.
-fn with_example(keys: [Str], scene: fn()) {
-  with_editor(keys, () => {
-    write_file("event", samples.example_event)
-    write_file("stations", samples.example_stations)
-    scene()
-  })
-}
-
-fn times_opened() -> Int {
-  var turns = 0
-  while read_file("shown-{turns + 1}") is not none { turns += 1 }
-  turns
-}
-
 // Edits the event straight to this sheet, without --review, and saves the picks in `direct`.
 fn edit_straight_to(text: Str) -> CommandResult {
   write_file("keys-{times_opened() + 1}", "paste")
@@ -278,7 +306,7 @@ fn edit_straight_to(text: Str) -> CommandResult {
 }
 
 test "a review reopens with the new fit, and ends when nothing changes" with scenarios {
-  with_example(["06.191 => 05.591"; 3], () => {
+  with_example([mend; 3], () => {
     outcome = run_command(review)
     expect times_opened() == 2 and shown(1) == samples.example_sheet
     expect shown(2).starts_with("""
@@ -294,7 +322,7 @@ test "a review reopens with the new fit, and ends when nothing changes" with sce
 }
 
 test "a refused round has no notes, and a failed editor keeps every round's edits" with scenarios {
-  keys = ["06.191 => 05.591\n# station => # checked BRK\\n# station", "04.574 => 01.574", "exit 1"]
+  keys = ["{mend}\n# station => # checked BRK\\n# station", slip, "exit 1"]
   with_example(keys, () => {
     outcome = run_command("{review} --out fixed.picks")
     expect not shown(3).contains("# FIT:") and shown(3).count("REFUSED") == 1
@@ -309,11 +337,11 @@ test "however a review is given up after a change, a file has the latest edits" 
   (second, latest) = each(
     ("exit 1", "04.574"),
     ("04.574 => 04.600\nexit 1", "04.600"),
-    ("clear\nexit 1", "04.574"),     // died while it saved
-    ("04.574 => 01.574", "01.574"),  // refused, and then closed with no change
+    ("clear\nexit 1", "04.574"),  // died while it saved
+    (slip, "01.574"),             // refused, and then closed with no change
   )
 
-  with_example(["06.191 => 05.591", second], () => {
+  with_example([mend, second], () => {
     outcome = run_command("{review} --out fixed.picks")
     expect outcome.exit_code == 1 and outcome.stdout == "" and read_file("fixed.picks") is none
     named = files_named_in(outcome.stderr)
@@ -322,7 +350,7 @@ test "however a review is given up after a change, a file has the latest edits" 
 }
 
 test "deleting every pick cancels a review, even if its notes are left" with scenarios {
-  with_example(["06.191 => 05.591", each("clear", "\\n => \\n# ")], () => {
+  with_example([mend, each("clear", "\\n => \\n# ")], () => {
     expect run_command(review) == CommandResult {
       exit_code: 1,
       stderr: "picksheet: the sheet has no picks, so there's no report\n",
@@ -331,7 +359,7 @@ test "deleting every pick cancels a review, even if its notes are left" with sce
 }
 
 test "a mended sheet reopens, and is compared with the last origin that was shown" with scenarios {
-  with_example(["06.191 => 05.591", "04.574 => 01.574", "01.574 => 04.574"], () => {
+  with_example([mend, slip, repair], () => {
     expect run_command(review).exit_code == 0 and times_opened() == 4
     expect shown(4) == shown(2).replace("1.3 km, rms was 0.121", "0.0 km, rms was 0.000")
   })
@@ -372,10 +400,10 @@ test "an event that breaks a rule can't be finished as it is" with scenarios {
 
 // Each of these is one round's keys, and does nothing if the sheet doesn't have what it looks for.
 table Move | keys: Str {
-  mend     | "06.191 => 05.591"
-  undo     | "05.591 => 06.191"
-  mistake  | "04.574 => 01.574"
-  repair   | "01.574 => 04.574"
+  mend     | mend
+  undo     | undo
+  slip     | slip
+  repair   | repair
   reweight | "0.250 => 0.000"
   drop     | "\\nDRU => \\n# DRU"
   add      | "# FIT: no P at FEE => FEE HHZ P 2027-01-07T08:15:07.4Z 1 # FIT:"
@@ -390,7 +418,7 @@ test "after any rounds, the notes, the report and --out are those of one edit" (
   rounds: [[Move; 2]; 4],
 ) with scenarios {
   set_time_limit(120s)
-  keys = rounds.map(moves => moves.map(move => move.keys).join("\n")) + [Text(Move.repair.keys)]
+  keys = rounds.map(moves => moves.map(move => move.keys).join("\n")) + [Text(repair)]
   with_example(keys.map(round => round[..]), () => {
     outcome = run_command("{review} --out reviewed")
     last = shown(times_opened())
@@ -418,13 +446,6 @@ test "after any rounds, the notes, the report and --out are those of one edit" (
       expect line.contains("# FIT: {report[5 + at][6]} s,")
     }
   })
-}
-
-// Runs --show on this event, with the example's stations and a model that has this top.
-fn show_event(text: Str, top_km: Str = "0") -> CommandResult {
-  write_file("event", text)
-  write_file("model", samples.model_csv.replace("\n0,", "\n{top_km},"))
-  run_command("{command} --show")
 }
 
 test "an event's depth holds its origin, and goes above the heading" with scenarios {
@@ -578,11 +599,8 @@ test "a bad or second depth in the event's file is a bad input" with scenarios {
   })
 }
 
-// Keys that add a line at the end of the example's sheet, which has no notes.
-fn add_last(line: Str) -> Text { "12.896Z  0.250 => 12.896Z  0.250\\n{line}" }
-
 test "the sheet's depth holds the new origin alone, and is saved in --out" with scenarios {
-  with_example(["06.191 => 05.591\n{add_last("depth 5")}"], () => {
+  with_example(["{mend}\n{add_last("depth 5")}"], () => {
     outcome = run_command("{command} --out fixed.picks")
     expect outcome.exit_code == 0 and outcome.stdout.lines().size == 16
     expect outcome.stdout.starts_with("""
@@ -616,7 +634,7 @@ test "deleting the event's depth line frees the new origin" with scenarios {
     lines = run_command("{each(command, review)} --out fixed.picks").stdout.lines()
     expect lines[1].ends_with(" 4.30  0.179  depth held as asked")
     expect lines[2] == "new     2027-01-07T08:14:59.948Z   46.2013     7.4135      8.72  0.121"
-    expect read_file("fixed.picks") == picks.write(picks.read_event(samples.example_event))
+    expect read_file("fixed.picks") == saved_form(samples.example_event)
   })
 }
 
@@ -640,18 +658,13 @@ test "if the report can't be printed, the draft has the depth" with scenarios {
   })
 }
 
-fn mended_event() -> Text { samples.example_event.replace("06.191", "05.591") }
-
-// What --out holds once this event has been saved.
-fn saved_form(text: Str) -> Text { picks.write(picks.read_event(text)) }
-
 test "running again with no edit keeps the corrections in --out" with scenarios {
-  with_example(["06.191 => 05.591"], () => {
+  with_example([mend], () => {
     again = "{each(command, review)} --out fixed.picks"
     expect run_command(again).exit_code == 0
 
     outcome = run_command(again)
-    expect read_file("fixed.picks") == saved_form(mended_event())
+    expect read_file("fixed.picks") == saved_form(mended_event)
     expect outcome == CommandResult {
       exit_code: 3,
       stdout: run_command(command).stdout,
@@ -702,22 +715,19 @@ test "--out is kept just when there's no edit, and it holds something else" with
 }
 
 test "a review whose edit is undone is a run with no edit" with scenarios {
-  with_example(["06.191 => 05.591", "05.591 => 06.191"], () => {
-    write_file("fixed.picks", mended_event())
+  with_example([mend, undo], () => {
+    write_file("fixed.picks", mended_event)
     expect run_command("{review} --out fixed.picks").exit_code == 3 and times_opened() == 3
-    expect read_file("fixed.picks") == mended_event()
+    expect read_file("fixed.picks") == mended_event
   })
 }
-
-const mend_and_slip = "06.191 => 05.591\n04.574 => 01.574"
 
 test "a save that fails partway hands over the reopened sheet, and what's left" with scenarios {
   with_example([mend_and_slip, "cut\nexit 1"], () => {
     outcome = run_command(each(command, review))
     expect outcome.exit_code == 1 and outcome.stdout == ""
     expect files_named_in(outcome.stderr) == [shown(2), shown(2).first_bytes(300)]
-    expect picks.read_event(shown(2))
-      == picks.read_event(mended_event().replace("04.574", "01.574"))
+    expect picks.read_event(shown(2)) == picks.read_event(mended_event.replace("04.574", "01.574"))
   })
 }
 
@@ -735,7 +745,7 @@ test "an empty file that a failed editor leaves is never named" with scenarios {
 
 test "a file that the editor changed and then failed on is named in the first round"
     with scenarios {
-  with_example(["06.191 => 05.591\nexit 1"], () => {
+  with_example(["{mend}\nexit 1"], () => {
     outcome = run_command(each(command, review))
     expect outcome.exit_code == 1
     expect files_named_in(outcome.stderr) == [shown(1).replace("06.191", "05.591")]
@@ -893,16 +903,15 @@ test "a CR alone counts in line numbers" with scenarios {
 }
 
 test "a review's edit that's saved with CR endings reopens, and is in the draft" with scenarios {
-  with_example(["06.191 => 05.591", "04.574 => 04.600\n\\n => \\r", "exit 1"], () => {
+  with_example([mend, "04.574 => 04.600\n\\n => \\r", "exit 1"], () => {
     outcome = run_command(review)
     expect outcome.exit_code == 1 and files_named_in(outcome.stderr) == [shown(3)]
-    expect picks.read_event(shown(3))
-      == picks.read_event(mended_event().replace("04.574", "04.600"))
+    expect picks.read_event(shown(3)) == picks.read_event(mended_event.replace("04.574", "04.600"))
   })
 }
 
 test "a sheet that's mended and saved with CR endings is relocated" with scenarios {
-  with_example([mend_and_slip, "01.574 => 04.574\n\\n => \\r"], () => {
+  with_example([mend_and_slip, "{repair}\n\\n => \\r"], () => {
     (arguments, rounds) = each((command, 2), (review, 3))
     outcome = run_command(arguments)
     expect outcome.exit_code == 0 and times_opened() == rounds
@@ -913,7 +922,7 @@ test "a sheet that's mended and saved with CR endings is relocated" with scenari
 
 test "an --out that's made a link to an input during the edit isn't written" with scenarios {
   input = each("event", "stations", "model")
-  with_example(["06.191 => 05.591\nlink {input}"], () => {
+  with_example(["{mend}\nlink {input}"], () => {
     before = read_file(input)
     outcome = run_command("{each(command, review)} --out fixed.picks")
     expect read_file(input) == before
