@@ -50,7 +50,7 @@ fn follow_keys() -> u8 {
   0
 }
 
-const event_text = """
+pub const event_text = """
   ALD HHZ P 2027-01-07T08:15:02.800Z 1
   ALD HHN S 2027-01-07T08:15:04.800Z 0.5
   BRK HHZ P 2027-01-07T08:15:03.250Z 1
@@ -61,30 +61,30 @@ const event_text = """
   """
 
 // Keys for that event, each of which moves ALD's S. `misplace_s` puts it before its P.
-const delay_s = "04.800 => 04.900"
-const misplace_s = "04.800 => 01.800"
-const restore_s = "01.800 => 04.800"
+pub const delay_s = "04.800 => 04.900"
+pub const misplace_s = "04.800 => 01.800"
+pub const restore_s = "01.800 => 04.800"
 
-const delayed_event: Text = event_text.replace("04.800", "04.900")
+pub const delayed_event: Text = event_text.replace("04.800", "04.900")
 
 // Keys for the example. `mend` moves BRK's late S to where it belongs, and `undo` moves it back.
 // `slip` puts ALD's S before its P, and `repair` moves that back.
-const mend = "06.191 => 05.591"
-const undo = "05.591 => 06.191"
-const slip = "04.574 => 01.574"
-const repair = "01.574 => 04.574"
-const mend_and_slip = "{mend}\n{slip}"
+pub const mend = "06.191 => 05.591"
+pub const undo = "05.591 => 06.191"
+pub const slip = "04.574 => 01.574"
+pub const repair = "01.574 => 04.574"
+pub const mend_and_slip = "{mend}\n{slip}"
 
-const mended_event: Text = samples.example_event.replace("06.191", "05.591")
+pub const mended_event: Text = samples.example_event.replace("06.191", "05.591")
 
 // Keys that add a line at the end of the example's sheet, which has no notes.
-fn add_last(line: Str) -> Text { "12.896Z  0.250 => 12.896Z  0.250\\n{line}" }
+pub fn add_last(line: Str) -> Text { "12.896Z  0.250 => 12.896Z  0.250\\n{line}" }
 
-const command = "event -s stations -m model"
-const review = "{command} --review"
+pub const command = "event -s stations -m model"
+pub const review = "{command} --review"
 
 // `keys` is what the analyst does each time that the editor opens.
-fn with_editor(keys: [Str], scene: fn()) {
+pub fn with_editor(keys: [Str], scene: fn()) {
   scenarios.run(
     main,
     autostart: false,
@@ -101,7 +101,7 @@ fn with_editor(keys: [Str], scene: fn()) {
 }
 
 // As `with_editor`, on the files in example/.
-fn with_example(keys: [Str], scene: fn()) {
+pub fn with_example(keys: [Str], scene: fn()) {
   with_editor(keys, () => {
     write_file("event", samples.example_event)
     write_file("stations", samples.example_stations)
@@ -110,25 +110,25 @@ fn with_example(keys: [Str], scene: fn()) {
 }
 
 // Runs --show on this event, with the example's stations and a model that has this top.
-fn show_event(text: Str, top_km: Str = "0") -> CommandResult {
+pub fn show_event(text: Str, top_km: Str = "0") -> CommandResult {
   write_file("event", text)
   write_file("model", samples.model_csv.replace("\n0,", "\n{top_km},"))
   run_command("{command} --show")
 }
 
-fn shown(turn: Int) -> Text { read_file("shown-{turn}") else panic("the editor opened") }
+pub fn shown(turn: Int) -> Text { read_file("shown-{turn}") else panic("the editor opened") }
 
-fn times_opened() -> Int {
+pub fn times_opened() -> Int {
   var turns = 0
   while read_file("shown-{turns + 1}") is not none { turns += 1 }
   turns
 }
 
 // What --out holds once this event has been saved.
-fn saved_form(text: Str) -> Text { picks.write(picks.read_event(text)) }
+pub fn saved_form(text: Str) -> Text { picks.write(picks.read_event(text)) }
 
 // What's in each file that a message hands over, in order. It expects the words that go with them.
-fn files_named_in(stderr: Str) -> List<Text> {
+pub fn files_named_in(stderr: Str) -> List<Text> {
   paths = stderr.words().filter(word => word.ends_with(".picks"))
   match paths {
     [] => {}
@@ -170,46 +170,11 @@ test "a sheet reopens until it's mended, and keeps the other edits" with scenari
   })
 }
 
-test "giving up on a refused sheet relocates nothing, and keeps the edits" with scenarios {
-  (unchanged, failed) =
-    ("the refused sheet was closed with no change", "the editor exited with code 1")
-  (second, reason, lead, file_count) = each(
-    ("", unchanged, "Your edits", 1),
-    ("on HHZ => on BHZ", unchanged, "Your edits", 1),  // only our comment
-    ("exit 1", failed, "Your edits", 1),
-    ("EGG => # EGG\nexit 1", failed, "The sheet as", 2),
-  )
-
-  with_editor([misplace_s, second], () => {
-    outcome = run_command("{command} -o mended")
-    expect read_file("mended") is none
-    expect outcome.exit_code == 1 and outcome.stdout == "" and read_file("shown-3") is none
-    expect outcome.stderr.starts_with("picksheet: {reason}, so nothing was relocated. {lead}")
-    expect files_named_in(outcome.stderr).size == file_count
-    expect files_named_in(outcome.stderr).all(text => text.contains("01.800Z  0.500  # REFUSED"))
-  })
-}
-
 test "what's typed at the end of a refused line is an edit, and is kept" with scenarios {
   with_editor(["04.800Z  0.500 => 04.800Z", "\\nBRK =>  0.25\\nBRK"], () => {
     outcome = run_command(command)
     expect read_file("shown-3") is some(reopened) and reopened.contains(" 0.25")
     expect files_named_in(outcome.stderr) is [draft] and draft.contains(" 0.25")
-  })
-}
-
-test "closing a refused sheet gives up at once, even if its line ended in a space" with scenarios {
-  with_editor(["04.800Z  0.500 => 01.800Z  0.500 "], () => {
-    expect run_command(command).exit_code == 1 and read_file("shown-3") is none
-  })
-}
-
-test "an emptied sheet or a failed editor cancels" with scenarios {
-  (keys, reason) =
-    each(("clear", "the sheet has no picks"), ("exit 1", "the editor exited with code 1"))
-  with_editor([keys], () => {
-    expect run_command(command)
-      == CommandResult { exit_code: 1, stderr: "picksheet: {reason}, so nothing was relocated\n" }
   })
 }
 
@@ -226,9 +191,6 @@ test "a bad file or no editor is reported before anything opens" with scenarios 
     ("bad -s stations -m model", "bad: line 1: the phase has to be P or S"),
     ("event -s twice -m model", "twice: FEE HHN is listed twice"),
     ("event -s stations -m flat", "flat: there are no layers"),
-    ("{command} -o ./event", "./event: --out can't be one of the input files"),
-    ("{command} -o stations", "stations: --out can't be one of the input files"),
-    ("{command} -o model", "model: --out can't be one of the input files"),
     ("EDITOR= event -s stations -m model", "set VISUAL or EDITOR to the editor that you use"),
   )
 
@@ -242,42 +204,12 @@ test "a bad file or no editor is reported before anything opens" with scenarios 
   })
 }
 
-test "saved picks are an event whose old origin is the one that was printed" with scenarios {
-  with_editor([delay_s], () => {
-    first = run_command("{command} --out mended").stdout.lines()
-    expect read_file("mended") == saved_form(delayed_event)
-
-    second = run_command("mended -s stations -m model").stdout.lines()
-    expect second[1].replace("old", "new") == first[2]
-  })
-}
-
-test "if the picks can't be saved, the report still shows them" with scenarios {
-  with_editor([delay_s], () => {
-    outcome = run_command("{command} --out gone/mended")
-    expect outcome.exit_code == 3 and outcome.stdout.contains("04.900Z")
-    expect outcome.stderr
-      == "picksheet: the picks weren't saved: gone/mended: no such file or folder\n"
-  })
-}
-
 test "with the report sent to a file, the editor still draws on the terminal" with scenarios {
   with_editor(["draw\n{misplace_s}", "draw\n{restore_s}"], () => {
     tool = start_command(command, has_piped_output: true, has_terminal: true)
     expect tool.wait_for_exit(1m) == 0
     expect tool.terminal_output().words().list() == ["screen", "1", "screen", "2"]
     expect tool.stdout() == run_command(command).stdout
-  })
-}
-
-test "if the report can't be printed, the edits are kept" with scenarios {
-  with_editor([delay_s], () => {
-    tool = start_command(command)
-    tool.close_output()
-    expect tool.wait_for_exit(1m) == 3
-    expect tool.stderr().starts_with("picksheet: the report wasn't printed: ")
-    expect files_named_in(tool.stderr()) is [draft]
-      and picks.read_event(draft) == picks.read_event(delayed_event)
   })
 }
 
@@ -318,43 +250,6 @@ test "a review reopens with the new fit, and ends when nothing changes" with sce
     expect not shown(2).contains("worst")
     expect shown(2).ends_with("no P at FEE, 40.5 km, expected 2027-01-07T08:15:07.451Z #\n")
     expect outcome.exit_code == 0 and outcome == run_command(command)
-  })
-}
-
-test "a refused round has no notes, and a failed editor keeps every round's edits" with scenarios {
-  keys = ["{mend}\n# station => # checked BRK\\n# station", slip, "exit 1"]
-  with_example(keys, () => {
-    outcome = run_command("{review} --out fixed.picks")
-    expect not shown(3).contains("# FIT:") and shown(3).count("REFUSED") == 1
-    expect shown(3).contains("01.574Z  0.500  # REFUSED: this S comes before")
-    expect outcome.exit_code == 1 and outcome.stdout == "" and read_file("fixed.picks") is none
-    expect files_named_in(outcome.stderr) == [shown(3)]
-    expect ["05.591", "01.574", "# checked BRK"].all(part => shown(3).contains(part))
-  })
-}
-
-test "however a review is given up after a change, a file has the latest edits" with scenarios {
-  (second, latest) = each(
-    ("exit 1", "04.574"),
-    ("04.574 => 04.600\nexit 1", "04.600"),
-    ("clear\nexit 1", "04.574"),  // died while it saved
-    (slip, "01.574"),             // refused, and then closed with no change
-  )
-
-  with_example([mend, second], () => {
-    outcome = run_command("{review} --out fixed.picks")
-    expect outcome.exit_code == 1 and outcome.stdout == "" and read_file("fixed.picks") is none
-    named = files_named_in(outcome.stderr)
-    expect ["05.591", latest].all(part => named[named.size - 1].contains(part))
-  })
-}
-
-test "deleting every pick cancels a review, even if its notes are left" with scenarios {
-  with_example([mend, each("clear", "\\n => \\n# ")], () => {
-    expect run_command(review) == CommandResult {
-      exit_code: 1,
-      stderr: "picksheet: the sheet has no picks, so there's no report\n",
-    }
   })
 }
 
@@ -649,109 +544,6 @@ test "a review reopens for a new depth alone, and not for a new spelling of it" 
   })
 }
 
-test "if the report can't be printed, the draft has the depth" with scenarios {
-  with_example([add_last("depth 5")], () => {
-    tool = start_command(command)
-    tool.close_output()
-    expect tool.wait_for_exit(1m) == 3
-    expect files_named_in(tool.stderr()) is [draft] and draft.starts_with("depth 5.00\n")
-  })
-}
-
-test "running again with no edit keeps the corrections in --out" with scenarios {
-  with_example([mend], () => {
-    again = "{each(command, review)} --out fixed.picks"
-    expect run_command(again).exit_code == 0
-
-    outcome = run_command(again)
-    expect read_file("fixed.picks") == saved_form(mended_event)
-    expect outcome == CommandResult {
-      exit_code: 3,
-      stdout: run_command(command).stdout,
-      stderr: "picksheet: --out was kept, since you changed nothing and fixed.picks holds something else\n",
-    }
-
-    lines = outcome.stdout.lines()
-    expect lines[1].replace("old", "new") == lines[2]
-  })
-}
-
-test "with no edit, a missing --out is written, and running again succeeds too" with scenarios {
-  with_example([], () => {
-    again = "{each(command, review)} --out fixed.picks"
-    expect run_command(again).exit_code == 0 and run_command(again).exit_code == 0
-    expect read_file("fixed.picks") == saved_form(samples.example_event)
-  })
-}
-
-// Rounds that end on the event's own picks and depth.
-const no_edits = [
-  "",
-  "0.500 => 0.5 # checked",
-  "EGG        HHZ => # \nALD        HHZ => EGG HHZ P 2027-01-07T09:15:08.388+01:00 1\\nALD HHZ",
-]
-
-const edits = [
-  "06.191 => 06.191001",
-  "0.250 => 0.251",
-  "\\nFEE => \\n# FEE",
-  "# station => depth 5\\n#",
-]
-
-test "--out is kept just when there's no edit, and it holds something else" with scenarios {
-  set_time_limit(120s)
-  keys = each(no_edits.list() + edits.list())
-  with_example([keys; 2], () => {
-    fresh = run_command("{command} --out fresh")
-    wanted = read_file("fresh") else panic("a missing --out is written")
-    held = each(wanted, "", "\n", wanted.replace("ALD", "ALE"))
-    write_file("fixed.picks", held)
-
-    outcome = run_command("{command} --out fixed.picks")
-    is_kept = no_edits.has(keys) and held != wanted and held != ""
-    expect read_file("fixed.picks") == if is_kept { held } else { wanted }
-    expect outcome.exit_code == (if is_kept { 3 } else { 0 }) and outcome.stdout == fresh.stdout
-  })
-}
-
-test "a review whose edit is undone is a run with no edit" with scenarios {
-  with_example([mend, undo], () => {
-    write_file("fixed.picks", mended_event)
-    expect run_command("{review} --out fixed.picks").exit_code == 3 and times_opened() == 3
-    expect read_file("fixed.picks") == mended_event
-  })
-}
-
-test "a save that fails partway hands over the reopened sheet, and what's left" with scenarios {
-  with_example([mend_and_slip, "cut\nexit 1"], () => {
-    outcome = run_command(each(command, review))
-    expect outcome.exit_code == 1 and outcome.stdout == ""
-    expect files_named_in(outcome.stderr) == [shown(2), shown(2).first_bytes(300)]
-    expect picks.read_event(shown(2)) == picks.read_event(mended_event.replace("04.574", "01.574"))
-  })
-}
-
-test "an empty file that a failed editor leaves is never named" with scenarios {
-  is_reopened = each(true, false)
-  with_example(
-    if is_reopened { [mend_and_slip, "clear\nexit 1"] } else { ["clear\nexit 1", ""] },
-    () => {
-      outcome = run_command(each(command, review))
-      expect outcome.exit_code == 1 and outcome.stdout == ""
-      expect files_named_in(outcome.stderr) == if is_reopened { [shown(2)] } else { [] }
-    },
-  )
-}
-
-test "a file that the editor changed and then failed on is named in the first round"
-    with scenarios {
-  with_example(["{mend}\nexit 1"], () => {
-    outcome = run_command(each(command, review))
-    expect outcome.exit_code == 1
-    expect files_named_in(outcome.stderr) == [shown(1).replace("06.191", "05.591")]
-  })
-}
-
 test "on a full disk, the reopened sheet is printed, and what's left is still named" {
   gave_up = GaveUp {
     reason: :editor_failed(:exited(1)),
@@ -917,17 +709,5 @@ test "a sheet that's mended and saved with CR endings is relocated" with scenari
     expect outcome.exit_code == 0 and times_opened() == rounds
     expect outcome.stdout.lines()[2]
       == "new     2027-01-07T08:15:00.000Z   46.2000     7.4200      7.50  0.000"
-  })
-}
-
-test "an --out that's made a link to an input during the edit isn't written" with scenarios {
-  input = each("event", "stations", "model")
-  with_example(["{mend}\nlink {input}"], () => {
-    before = read_file(input)
-    outcome = run_command("{each(command, review)} --out fixed.picks")
-    expect read_file(input) == before
-    expect outcome.exit_code == 3 and outcome.stdout.contains("moved -0.6 s")
-    expect outcome.stderr
-      == "picksheet: the picks weren't saved: fixed.picks: --out can't be one of the input files\n"
   })
 }
