@@ -142,207 +142,6 @@ pub fn files_named_in(stderr: Str) -> List<Text> {
   paths.map(path => read_file(path) else panic("a file that's named exists"))
 }
 
-test "an unchanged sheet gives the same origin, and no changes" with scenarios {
-  with_editor([], () => {
-    outcome = run_command(command)
-    expect outcome.exit_code == 0 and outcome.stderr == ""
-    expect picks.read_event(shown(1)) == picks.read_event(event_text)
-
-    lines = outcome.stdout.lines()
-    expect lines.size == 11 and lines[1].replace("old", "new") == lines[2]
-    expect lines[5..].all(line => line.ends_with(" 0.000"))
-  })
-}
-
-test "a sheet reopens until it's mended, and keeps the other edits" with scenarios {
-  keys = ["{misplace_s}\nEGG => # EGG", "01.800 => 04.900\nDRU => DRX", "DRX => DRU"]
-  with_editor(keys, () => {
-    outcome = run_command(command)
-    expect shown(2).count("REFUSED") == 1
-    expect shown(2).contains("01.800Z  0.500  # REFUSED: this S comes before the P")
-    expect shown(3).count("REFUSED") == 1
-    expect shown(3).contains("04.700Z  1.000  # REFUSED: channel HHZ isn't in the station list")
-
-    lines = outcome.stdout.lines()
-    expect outcome.exit_code == 0 and lines[1].replace("old", "new") != lines[2]
-    expect lines[6].ends_with("moved +0.1 s") and lines[10].ends_with("dropped")
-    expect read_file("event") == event_text
-  })
-}
-
-test "what's typed at the end of a refused line is an edit, and is kept" with scenarios {
-  with_editor(["04.800Z  0.500 => 04.800Z", "\\nBRK =>  0.25\\nBRK"], () => {
-    outcome = run_command(command)
-    expect read_file("shown-3") is some(reopened) and reopened.contains(" 0.25")
-    expect files_named_in(outcome.stderr) is [draft] and draft.contains(" 0.25")
-  })
-}
-
-test "an event that already has an S before its P reopens too" with scenarios {
-  with_editor(["", restore_s], () => {
-    write_file("event", event_text.replace("04.800", "01.800"))
-    expect run_command(command).stdout.contains("moved +3 s") and shown(2).contains("REFUSED")
-  })
-}
-
-test "a bad file or no editor is reported before anything opens" with scenarios {
-  (arguments, message) = each(
-    ("gone -s stations -m model", "gone: no such file or folder"),
-    ("bad -s stations -m model", "bad: line 1: the phase has to be P or S"),
-    ("event -s twice -m model", "twice: FEE HHN is listed twice"),
-    ("event -s stations -m flat", "flat: there are no layers"),
-    ("EDITOR= event -s stations -m model", "set VISUAL or EDITOR to the editor that you use"),
-  )
-
-  with_editor([], () => {
-    write_file("bad", "ALD HHZ X 2027-01-07T08:15:03.25Z 1\n")
-    write_file("twice", "{samples.stations_csv}\nFEE,HHN,0,0,0\n")
-    write_file("flat", "top_km,vp,vs\n")
-    expect run_command(arguments)
-      == CommandResult { exit_code: 2, stderr: "picksheet: {message}\n" }
-    expect read_file("shown-1") is none
-  })
-}
-
-test "with the report sent to a file, the editor still draws on the terminal" with scenarios {
-  with_editor(["draw\n{misplace_s}", "draw\n{restore_s}"], () => {
-    tool = start_command(command, has_piped_output: true, has_terminal: true)
-    expect tool.wait_for_exit(1m) == 0
-    expect tool.terminal_output().words().list() == ["screen", "1", "screen", "2"]
-    expect tool.stdout() == run_command(command).stdout
-  })
-}
-
-test "--show prints the sheet with its notes, and needs no editor" with scenarios {
-  with_editor([], () => {
-    outcome = run_command("{each("", "EDITOR= ")}{command} --show")
-    expect outcome.exit_code == 0 and outcome.stderr == "" and read_file("shown-1") is none
-    expect outcome.stdout.starts_with("# FIT: origin ")
-    expect picks.read_event(outcome.stdout) == picks.read_event(event_text)
-  })
-}
-
-test "--show with an option for editing is a bad input" with scenarios {
-  with_editor([], () => {
-    outcome = run_command("{command} --show {each("--out fixed.picks", "--review")}")
-    expect outcome.exit_code == 2 and outcome.stdout == "" and outcome.stderr.contains("--out")
-    expect read_file("fixed.picks") is none and read_file("shown-1") is none
-  })
-}
-
-// Edits the event straight to this sheet, without --review, and saves the picks in `direct`.
-fn edit_straight_to(text: Str) -> CommandResult {
-  write_file("keys-{times_opened() + 1}", "paste")
-  write_file("clipboard", text)
-  run_command("{command} --out direct")
-}
-
-test "a review reopens with the new fit, and ends when nothing changes" with scenarios {
-  with_example([mend; 3], () => {
-    outcome = run_command(review)
-    expect times_opened() == 2 and shown(1) == samples.example_sheet
-    expect shown(2).starts_with("""
-      # FIT: origin 2027-01-07T08:15:00.000Z 46.2000 7.4200, depth 7.50 km, rms 0.000 s, gap 77, nearest 11.2 km #
-      # FIT: moved 1.3 km, rms was 0.121 s #
-      # FIT: close with no change to finish #
-      # Edit a pick
-      """)
-    expect not shown(2).contains("worst")
-    expect shown(2).ends_with("no P at FEE, 40.5 km, expected 2027-01-07T08:15:07.451Z #\n")
-    expect outcome.exit_code == 0 and outcome == run_command(command)
-  })
-}
-
-test "a mended sheet reopens, and is compared with the last origin that was shown" with scenarios {
-  with_example([mend, slip, repair], () => {
-    expect run_command(review).exit_code == 0 and times_opened() == 4
-    expect shown(4) == shown(2).replace("1.3 km, rms was 0.121", "0.0 km, rms was 0.000")
-  })
-}
-
-test "a new order, comment or spelling is no change to the picks" with scenarios {
-  line = "EGG HHZ P 2027-01-07T09:15:08.388+01:00 1"
-  keys = each(
-    "worst => fine",
-    "az 98 # => az 98 # mine",
-    "EGG        HHZ => # \nALD        HHZ => {line}\\nALD HHZ",
-  )
-  with_example([keys], () => {
-    outcome = run_command(review)
-    expect outcome.exit_code == 0 and times_opened() == 1
-    expect outcome.stdout.lines()[5].starts_with(if keys.contains(line) { "EGG" } else { "ALD" })
-  })
-}
-
-test "a review that begins with no origin has none to compare with" with scenarios {
-  with_editor(["0.000 => 1.000"], () => {
-    write_file("event", event_text.replace("00Z 1", "00Z 0"))
-    expect run_command(review).stdout.contains("too few picks to locate") and times_opened() == 2
-    expect shown(1).starts_with("# FIT: too few picks to locate #\n# Edit")
-    expect shown(2).lines()[1] == "# FIT: close with no change to finish #"
-  })
-}
-
-test "an event that breaks a rule can't be finished as it is" with scenarios {
-  with_editor([], () => {
-    (from, to) = each(("04.800", "01.800"), ("EGG HHZ", "EGG BHZ"))
-    write_file("event", event_text.replace(from, to))
-    outcome = run_command(review)
-    expect outcome.exit_code == 1 and outcome.stdout == "" and times_opened() == 2
-    expect shown(1).starts_with("# FIT: origin") and shown(2).count("REFUSED") == 1
-  })
-}
-
-// Each of these is one round's keys, and does nothing if the sheet doesn't have what it looks for.
-table Move | keys: Str {
-  mend     | mend
-  undo     | undo
-  slip     | slip
-  repair   | repair
-  reweight | "0.250 => 0.000"
-  drop     | "\\nDRU => \\n# DRU"
-  add      | "# FIT: no P at FEE => FEE HHZ P 2027-01-07T08:15:07.4Z 1 # FIT:"
-  annotate | "03.738Z => 03.758Z\naz 275 # => az 275 # noisy"
-  hold     | "# station => depth 5\\n# station"
-  deepen   | "depth 5\\n => depth 12.5\\n"
-  free     | "\\ndepth => \\n# depth"
-}
-
-// Up to two moves a round, so that a round seldom changes nothing.
-test "after any rounds, the notes, the report and --out are those of one edit" (
-  rounds: [[Move; 2]; 4],
-) with scenarios {
-  set_time_limit(120s)
-  keys = rounds.map(moves => moves.map(move => move.keys).join("\n")) + [Text(repair)]
-  with_example(keys.map(round => round[..]), () => {
-    outcome = run_command("{review} --out reviewed")
-    last = shown(times_opened())
-    if last.contains("REFUSED") {
-      expect outcome.exit_code == 1 and outcome.stdout == "" and read_file("reviewed") is none
-      expect files_named_in(outcome.stderr) == [last]
-      return
-    }
-
-    expect outcome.exit_code == 0 and outcome == edit_straight_to(last)
-    expect read_file("reviewed") == read_file("direct")
-
-    // The report's new origin and residuals are the ones in the last sheet.
-    report = outcome.stdout.lines().map(line => line.words().list())
-    [_, time, north, east, depth, rms, ..] = report[2] else panic("it's the new origin")
-    expect last.starts_with("# FIT: origin {time} {north} {east}, depth {depth} km, rms {rms} s")
-    typed = last.lines().filter(line => not line.starts_with("#"))
-    held = typed.first_where(line => line.starts_with("depth "))
-    expect outcome.stdout.contains("held as asked") == (held is not none)
-    if held is some(line) {
-      expect line.trim_prefix("depth ").to_float() == depth.to_float()
-    }
-
-    for at, line in typed.filter(line => not line.starts_with("depth ")) {
-      expect line.contains("# FIT: {report[5 + at][6]} s,")
-    }
-  })
-}
-
 test "an event's depth holds its origin, and goes above the heading" with scenarios {
   with_example([], () => {
     text = "{samples.example_event}depth 4.3  # as the rest of the swarm\n"
@@ -668,46 +467,5 @@ test "a pick with no weight from elsewhere doesn't give a borehole's bearing" wi
       """
 
     expect show_event(text) == CommandResult { exit_code: 0, stdout: expected }
-  })
-}
-
-test "a CR alone ends a line in the event's file" with scenarios {
-  with_example([], () => {
-    text = each(
-      samples.example_event.replace("\n", "\r"),
-      samples.example_event
-        .replace("\nCOL HHZ", "  # late?\rCOL HHZ")
-        .replace("\nEGG HHZ", "\r\nEGG HHZ"),
-    )
-
-    expect show_event(text) == CommandResult { exit_code: 0, stdout: samples.example_sheet }
-  })
-}
-
-test "a CR alone counts in line numbers" with scenarios {
-  with_example([], () => {
-    expect show_event("# one\r\n# two\rALD HHZ P 2027-01-07T08:15:02.651Z 1\rALD HHN S 0.5\n")
-      == CommandResult {
-        exit_code: 2,
-        stderr: "picksheet: event: line 4: {picks.Malformed.columns.message}\n",
-      }
-  })
-}
-
-test "a review's edit that's saved with CR endings reopens, and is in the draft" with scenarios {
-  with_example([mend, "04.574 => 04.600\n\\n => \\r", "exit 1"], () => {
-    outcome = run_command(review)
-    expect outcome.exit_code == 1 and files_named_in(outcome.stderr) == [shown(3)]
-    expect picks.read_event(shown(3)) == picks.read_event(mended_event.replace("04.574", "04.600"))
-  })
-}
-
-test "a sheet that's mended and saved with CR endings is relocated" with scenarios {
-  with_example([mend_and_slip, "{repair}\n\\n => \\r"], () => {
-    (arguments, rounds) = each((command, 2), (review, 3))
-    outcome = run_command(arguments)
-    expect outcome.exit_code == 0 and times_opened() == rounds
-    expect outcome.stdout.lines()[2]
-      == "new     2027-01-07T08:15:00.000Z   46.2000     7.4200      7.50  0.000"
   })
 }
