@@ -5,13 +5,11 @@ type OffsetKm = Int where -80 <= it <= 80
 type HalfKm = Int where 0 <= it <= 80
 type ErrorMs = Int where -150 <= it <= 150
 
-fn km_between(a: Place, b: Place) -> F64 { a.frame().distance(0.0, 0.0, b.point()) }
-
 // The weighted RMS residual at a source, with the best origin time, in plain floats.
 fn rms_at(sample: Network, picks: [Pick], place: Place, depth_km: F64) -> F64 {
   delays = picks.map(one => {
     sensor = sample.stations.sensor(one.id)
-    distance = km_between(place, sensor.place)
+    distance = place.km_to(sensor.place)
     travel = sample.model.travel_time(one.id.phase, distance, depth_km, sensor.depth_km)
     (F64(one.weight), (one.time - origin_time()).float_seconds() - travel)
   })
@@ -30,7 +28,7 @@ test "exact picks give back their origin, inside the network or outside" (
   picks = exact_picks(place, depth_km)
   origin = network().locate(picks)
   expect picks.all(one => network().residual(origin, one) == 0)
-  expect km_between(origin.place, place) < 0.01
+  expect origin.place.km_to(place) < 0.01
 }
 
 // `place` and `depth_km` are the true source.
@@ -75,7 +73,7 @@ test "held at the true depth, exact picks give back their epicenter" (
   picks = exact_picks(place, F64(held))
   origin = network().locate(picks, held)
   expect picks.all(one => network().residual(origin, one) == 0)
-  expect km_between(origin.place, place) < 0.01
+  expect origin.place.km_to(place) < 0.01
 }
 
 test "held at a limit, an interface or a sensor's depth, no nearby epicenter fits better" {
@@ -131,7 +129,7 @@ fn expect_found(sparse: (Network, List<Pick>), latitude: F64, longitude: F64, de
   origin = sample.locate(picks)
   expect rms_at(sample, picks, origin.place, origin.depth_km)
     <= rms_at(sample, picks, place, depth_km) + 1e-5
-  expect km_between(origin.place, place).hypot(origin.depth_km - depth_km) < 0.1
+  expect origin.place.km_to(place).hypot(origin.depth_km - depth_km) < 0.1
 }
 
 test "a false minimum 2.5 km from a shallow source is left behind" {
@@ -304,8 +302,8 @@ test "any geometry, times and model give an origin on Earth, and residuals" (
   expect picks.sum(one => odd.residual(origin, one)).abs() <= 0.003
 }
 
-// The ticket's three sensors, whose exact picks are from 5 km away and 2 km deep. Each has its own
-// latitude and longitude.
+// The origin from three sensors in a well, whose exact picks are from 5 km away and 2 km deep.
+// `sites` has each one's latitude and longitude.
 fn borehole_origin(sites: [Str; 3]) -> Origin {
   (sample, picks) = sparse_event(
     "0,6,3.5",
@@ -332,7 +330,7 @@ test "a borehole is one place however its longitude is written, and north leads 
 
   origin = borehole_origin(sites)
   expect origin.is_bearing_unknown and origin.rms_seconds < 0.0005
-  expect km_between(origin.place, Place { latitude, longitude }) < 0.05
+  expect origin.place.km_to(Place { latitude, longitude }) < 0.05
 }
 
 expect not borehole_origin(["46 7", "46 7", each("46.000001 7", "46 7.000001")]).is_bearing_unknown

@@ -9,16 +9,20 @@ fn report_for(event: [Pick], edited: [Pick]) -> Text {
   )
 }
 
-test "the layout, with each kind of edit" {
-  origin = Origin {
-    time: origin_time() - 400us,
+// The sample event's source, as an origin that has no marks.
+fn plain_origin() -> Origin {
+  Origin {
+    time: origin_time(),
     place: epicenter,
     depth_km: 7.5,
-    rms_seconds: 0.02,
+    rms_seconds: 0.0,
     nearest_km: 11.0,
     is_held: false,
   }
+}
 
+test "the layout, with each kind of edit" {
+  origin = Origin { ..plain_origin(), time: origin_time() - 400us, rms_seconds: 0.02 }
   moved = pick("ALD", "HHN", :s, 4100, weight: 0.5)
   same = pick("ALD", "HHZ", :p, 2500)
   rows: List<Row> = [
@@ -70,15 +74,7 @@ test "so is one that only rounds to a limit" {
     (0.01, "0.000"),
   )
 
-  origin = Origin {
-    time: origin_time(),
-    place: epicenter,
-    depth_km,
-    rms_seconds: 0.0,
-    nearest_km: 11.0,
-    is_held: false,
-  }
-
+  origin = Origin { ..plain_origin(), depth_km }
   expect origin_cells("new", origin, network().model).last() == last_cell
 }
 
@@ -135,9 +131,8 @@ test "an origin is marked just when no station with a weight is within 150 km" (
 
   sample = network()
   origin = sample.locate(picks)
-  frame = origin.place.frame()
   is_far = picks.filter(one => one.weight > 0).all(one => {
-    frame.distance(0.0, 0.0, sample.stations.sensor(one.id).place.point()) > 150.0
+    origin.place.km_to(sample.stations.sensor(one.id).place) > 150.0
   })
 
   cells = origin_cells("new", origin, sample.model)
@@ -146,15 +141,7 @@ test "an origin is marked just when no station with a weight is within 150 km" (
 
 test "a coordinate that rounds to 0 has no sign" {
   place = earth.Place { latitude: -0.00001, longitude: -0.00001 }
-  origin = Origin {
-    time: origin_time(),
-    place,
-    depth_km: -0.001,
-    rms_seconds: 0.0,
-    nearest_km: 11.0,
-    is_held: false,
-  }
-
+  origin = Origin { ..plain_origin(), place, depth_km: -0.001 }
   expect origin_cells("new", origin, network().model)[2..5] == ["0.0000", "0.0000", "0.00"]
 }
 

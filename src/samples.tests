@@ -73,7 +73,7 @@ pub fn exact_picks(place: Place, depth_km: F64) -> List<Pick> {
   for station in station_codes {
     for start in [pick(station, "HHZ", :p, 0), pick(station, "HHN", :s, 0)] {
       sensor = sample.stations.sensor(start.id)
-      distance = place.frame().distance(0.0, 0.0, sensor.place.point())
+      distance = place.km_to(sensor.place)
       seconds = sample.model.travel_time(start.id.phase, distance, depth_km, sensor.depth_km)
       travel = Duration.from_float_seconds(seconds) else panic("it's finite")
       exact.push(Pick { ..start, time: start.time + travel })
