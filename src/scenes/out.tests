@@ -26,7 +26,7 @@ test "if the picks can't be saved, the report still shows them" with scenarios {
 }
 
 test "an --out that's an input is refused before anything opens" with scenarios {
-  out = each("./event", "stations", "model")
+  out = each("./event", "stations", "./stations", "model")
   with_editor([], () => {
     expect run_command("{command} -o {out}") == CommandResult {
       exit_code: 2,
