@@ -2,34 +2,17 @@
 import cli
 import io
 import sockets
-import system
 import user
 import ./changes
 import ./editing { Draft, GaveUp }
-import ./locator { Network }
+import ./exits { Stop }
+import ./inputs { Inputs }
+import ./locator
 import ./notes
+import ./options { Options }
 import ./picks { Event }
 import ./report
 import ./sheet
-import ./stations
-import ./velocity
-
-// Opens an event's picks in your editor, relocates the event, and prints how each residual changed.
-data Options {
-  event: cli.File,     // the picks, one to a line: station, channel, phase, time and weight
-  stations: cli.File,  // a CSV file of station, channel, latitude, longitude and elevation_m
-  model: cli.File,     // a CSV file of top_km, vp and vs, with a row for each layer
-  out: cli.File?,      // save the corrected picks here
-  review: Bool,        // show the fit in the sheet, and reopen it until it's closed with no change
-  show: Bool,          // print the sheet with the fit in it, and open no editor
-} where not show or (out is none and not review), "--show can't be used with --out or --review"
-
-Options is cli.Cli {
-  event as "EVENT",
-  stations as "-s --stations FILE",
-  model as "-m --model FILE",
-  out as "-o --out FILE"
-}
 
 // `compare` has to be given a sound sheet, and nothing else may relocate but a sheet's notes.
 claim never uses locator.Network.locate except [changes.compare, notes.add]
@@ -41,43 +24,6 @@ claim never uses files except [files.read, io.save, io.save_private, user.any_ed
 claim never uses io.save_private except [editing.keep, user.any_editor]
 claim never uses io.save except [save_picks]
 claim never uses save_picks except [run]
-
-table Exit    | code: u8 {
-  gave_up     | 1
-  bad_setup   | 2
-  not_written | 3
-}
-
-// Why a run ended early.
-type Stop { exit: Exit, message: Text }
-
-fn bad_input(file: cli.File, message: Str) -> Stop {
-  Stop { exit: :bad_setup, message: "{file.path()}: {message}" }
-}
-
-fn read_text(file: cli.File) -> Text {
-  io.read_text(file.path()) catch e { fail Stop { exit: :bad_setup, message: e.unquoted() } }
-}
-
-fn read_event(file: cli.File) -> Event {
-  text = read_text(file)
-  picks.read_event(text) catch e { fail bad_input(file, "line {e.line_number}: {e.message}") }
-}
-
-fn read_network(options: Options) -> Network {
-  stations_text = read_text(options.stations)
-  model_text = read_text(options.model)
-  Network {
-    stations: stations.read(stations_text) catch e { fail bad_input(options.stations, e.message) },
-    model: velocity.read(model_text) catch e { fail bad_input(options.model, e.message) },
-  }
-}
-
-fn refuse_depth_out_of_range(file: cli.File, event: Event, network: Network) {
-  if event.depth is some(km) and not network.model.can_hold(km) {
-    fail bad_input(file, picks.Malformed.depth.message)
-  }
-}
 
 fn stop_for(gave_up: GaveUp, mode: sheet.Mode) -> Stop {
   if gave_up.reason is :no_editor {
@@ -127,7 +73,9 @@ fn refuse_input_as_out(options: Options) {
       fail Stop { exit: :bad_setup, message: e.unquoted() }
     }
 
-    if is_same { fail bad_input(out, "--out can't be one of the input files") }
+    if is_same {
+      fail Stop { exit: :bad_setup, message: "{out.path()}: --out can't be one of the input files" }
+    }
   }
 }
 
@@ -182,15 +130,15 @@ fn save_picks(options: Options, event: Event, edited: Event) fails NotSaved {
 fn run(options: Options) {
   // The editor gets the event's picks, and what's relocated is what came back from it.
   claim before editing.edit_picks(event, network, mode) {
-    read_event(options.event) returned event
-      and (last read_network returned given and identical(given, network))
+    inputs.read_event(options.event) returned event
+      and (last inputs.read_network returned given and identical(given, network))
       and (mode == :review) == options.review
       and if event.depth is some(km) { network.model.can_hold(km) }
   }
 
   claim before changes.compare(network, event, edited) {
-    read_event(options.event) returned event
-      and (last read_network returned given and identical(given, network))
+    inputs.read_event(options.event) returned event
+      and (last inputs.read_network returned given and identical(given, network))
       and editing.edit_picks returned edited
   }
 
@@ -199,7 +147,7 @@ fn run(options: Options) {
   claim before io.write_stdout(printed) {
     io.write_stdout never called
       and last changes.compare returned comparison
-      and last read_network returned network
+      and last inputs.read_network returned network
       and printed == report.write(comparison, network.model).bytes
   }
 
@@ -235,9 +183,7 @@ fn run(options: Options) {
     io.write_stdout returned _ or io.save returned _ or editing.keep(picks.write(edited)) returned _
   }
 
-  event = read_event(options.event)
-  network = read_network(options)
-  refuse_depth_out_of_range(options.event, event, network)
+  Inputs { event, network } = inputs.read(options)
   refuse_input_as_out(options)
 
   // The claim that the editor doesn't open for such an --out rests on this.
@@ -266,16 +212,14 @@ fn run(options: Options) {
 fn show(options: Options) {
   claim never uses programs
   claim before notes.add(text, _, _) {
-    last read_event(options.event) returned event and text == sheet.write(event)
+    last inputs.read_event(options.event) returned event and text == sheet.write(event)
   }
 
   claim before io.write_stdout(printed) {
     last notes.add returned noted and printed == noted.text.bytes
   }
 
-  event = read_event(options.event)
-  network = read_network(options)
-  refuse_depth_out_of_range(options.event, event, network)
+  Inputs { event, network } = inputs.read(options)
   noted = notes.add(sheet.write(event), network)
   io.write_stdout(noted.text) catch e {
     fail Stop { exit: :not_written, message: "the sheet wasn't printed: {e.unquoted()}" }
@@ -283,9 +227,7 @@ fn show(options: Options) {
 }
 
 fn exit_code_of(options: Options) -> u8 {
-  (if options.show { show(options) } else { run(options) }) catch stop {
-    return io.report(stop.exit.code, "picksheet: {system.unquoted_line(stop.message)}")
-  }
+  (if options.show { show(options) } else { run(options) }) catch stop { return stop.report() }
 
   0
 }

@@ -1,6 +1,7 @@
 // Runs the real main on a simulated machine, with a fake editor. The tests that use this are in
 // scenes/, which has a file for each subject.
 import file_details
+import system
 import server/scenarios { CommandResult, read_file, run_command, write_file }
 import ./samples
 
