@@ -1,10 +1,10 @@
 // Opens the sheet in the analyst's editor until it's accepted or given up.
-import codec
 import exec
 import io
 import terminal { NoTerminal }
 import user
 import ./changes
+import ./drafts { Draft, keep }
 import ./locator { Network }
 import ./notes { Noted }
 import ./picks { Event, in_time_order }
@@ -16,10 +16,6 @@ pub type Reason =
   | file_failed(Text)
   | emptied
   | still_refused
-
-// Where the analyst's edits are, once a session has ended without them. `unsaved` has the sheet
-// itself, because no file could be written.
-pub type Draft = saved(Path) | unsaved(Text)
 
 // `left` is a file that the editor changed before it failed. It may have been cut short, so it
 // never takes the draft's place.
@@ -211,18 +207,6 @@ fn run_editor(text: Str) -> Text fails GaveUp {
       left: if has_bytes(path) { path } else { none },
     }
   }
-}
-
-// Saves edits that would otherwise be lost, in a new file in the temp folder.
-pub fn keep(text: Str) -> Draft {
-  claim match result {
-    :saved(path) => io.save_private(path, text) returned _
-    :unsaved(held) => held == text
-  }
-
-  path: Path = "{io.temp_folder()}/edits-{codec.hex(Random.bytes(8))}.picks"
-  io.save_private(path, text) catch _ { return :unsaved(text) }
-  :saved(path)
 }
 
 pub fn Reason.message(self) -> Text {

@@ -4,7 +4,8 @@ import io
 import sockets
 import user
 import ./changes
-import ./editing { Draft, GaveUp }
+import ./drafts { Draft }
+import ./editing
 import ./exits { Stop }
 import ./inputs { Inputs }
 import ./locator
@@ -21,50 +22,9 @@ claim never uses notes.add except [editing.edit_picks, show]
 // Only `save_picks` saves to a file that the analyst named. The others are new files in the temp
 // folder.
 claim never uses files except [files.read, io.save, io.save_private, user.any_editor]
-claim never uses io.save_private except [editing.keep, user.any_editor]
+claim never uses io.save_private except [drafts.keep, user.any_editor]
 claim never uses io.save except [save_picks]
 claim never uses save_picks except [run]
-
-fn stop_for(gave_up: GaveUp, mode: sheet.Mode) -> Stop {
-  if gave_up.reason is :no_editor {
-    return Stop { exit: :bad_setup, message: gave_up.reason.message() }
-  }
-
-  outcome = if mode == :review { "there's no report" } else { "nothing was relocated" }
-  var message = "{gave_up.reason.message()}, so {outcome}"
-  match (gave_up.draft, gave_up.left) {
-    (none, none) => {}
-    (some(draft), none) => message += ". {hand_over(draft)}"
-    (none, some(left)) => message += ". {hand_over(:saved(left))}"
-    (some(draft), some(left)) => message += ". {hand_over_both(draft, left)}"
-  }
-
-  Stop { exit: :gave_up, message }
-}
-
-// Prints a draft that has no file, and returns a sentence that says where to find the edits.
-fn hand_over(draft: Draft) -> Text {
-  match draft {
-    :saved(path) => "Your edits are in {path}"
-    :unsaved(text) => {
-      io.print_error(text)
-      "Your edits couldn't be saved, and are printed above"
-    }
-  }
-}
-
-// As `hand_over`, for a reopened sheet and the file that a failed editor made of it.
-fn hand_over_both(reopened: Draft, left: Path) -> Text {
-  place: Text = match reopened {
-    :saved(path) => "in {path} (with your earlier edits)"
-    :unsaved(text) => {
-      io.print_error(text)
-      "printed above (it couldn't be saved)"
-    }
-  }
-
-  "The sheet as it reopened is {place}, and what the editor left is in {left}"
-}
 
 fn refuse_input_as_out(options: Options) {
   out = options.out else return
@@ -180,7 +140,7 @@ fn run(options: Options) {
 
   // Accepted edits are never lost: they end up in the report, in --out or in a draft.
   claim after editing.edit_picks returned edited {
-    io.write_stdout returned _ or io.save returned _ or editing.keep(picks.write(edited)) returned _
+    io.write_stdout returned _ or io.save returned _ or drafts.keep(picks.write(edited)) returned _
   }
 
   Inputs { event, network } = inputs.read(options)
@@ -190,21 +150,20 @@ fn run(options: Options) {
   prove if options.out is some(out) { is_no_input(out.path(), options) }
 
   mode: sheet.Mode = if options.review { :review } else { :single }
-  edited = editing.edit_picks(event, network, mode) catch e { fail stop_for(e, mode) }
+  edited = editing.edit_picks(event, network, mode) catch e { fail exits.stop_for(e, mode) }
   comparison = changes.compare(network, event, edited)
 
-  var faults = List<Text>()
+  var faults = List<Text>(), draft: Draft? = none
   save_picks(options, event, edited) catch e { faults.push(e.message) }
 
   is_saved = options.out is not none and faults.is_empty()
   io.write_stdout(report.write(comparison, network.model)) catch e {
-    var fault = "the report wasn't printed: {e.unquoted()}"
-    if not is_saved { fault += ". {hand_over(editing.keep(picks.write(edited)))}" }
-    faults.push(fault)
+    faults.push("the report wasn't printed: {e.unquoted()}")
+    if not is_saved { draft = drafts.keep(picks.write(edited)) }
   }
 
   if not faults.is_empty() {
-    fail Stop { exit: :not_written, message: faults.join(", and ") }
+    fail Stop { exit: :not_written, message: faults.join(", and "), draft }
   }
 }
 

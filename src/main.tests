@@ -143,15 +143,3 @@ pub fn files_named_in(stderr: Str) -> List<Text> {
 
   paths.map(path => read_file(path) else panic("a file that's named exists"))
 }
-
-test "on a full disk, the reopened sheet is printed, and what's left is still named" {
-  gave_up = GaveUp {
-    reason: :editor_failed(:exited(1)),
-    draft: :unsaved("sheet"),
-    left: "cut.picks",
-  }
-
-  expect stop_for(gave_up, :single).message
-    .ends_with("is printed above (it couldn't be saved), and what the editor left is in cut.picks")
-  expect Stderr.write.calls.flat_map(call => call.args.bytes) == "sheet\n".bytes
-}

@@ -1,5 +1,7 @@
 // Giving up, and where the edits are afterward.
 import server/scenarios { CommandResult, read_file, run_command, start_command }
+import ../editing { GaveUp }
+import ../exits
 import ../main {
   add_last, command, delay_s, delayed_event, files_named_in, mend, mend_and_slip, mended_event,
   misplace_s, review, shown, slip, with_editor, with_example,
@@ -106,6 +108,21 @@ test "an empty file that a failed editor leaves is never named" with scenarios {
       expect files_named_in(outcome.stderr) == if is_reopened { [shown(2)] } else { [] }
     },
   )
+}
+
+test "on a full disk, the reopened sheet is printed, and what's left is still named" {
+  gave_up = GaveUp {
+    reason: :editor_failed(:exited(1)),
+    draft: :unsaved("sheet"),
+    left: "cut.picks",
+  }
+
+  expect exits.stop_for(gave_up, :single).report() == 1
+  expect Stderr.write.calls.flat_map(call => call.args.bytes) == "sheet\n".bytes
+  expect Log.line.calls is [call]
+    and "{call.args.s}".ends_with(
+      "is printed above (it couldn't be saved), and what the editor left is in cut.picks"
+    )
 }
 
 test "if the report can't be printed, the edits are kept" with scenarios {
