@@ -11,7 +11,8 @@ import ./inputs { Inputs }
 import ./locator
 import ./notes
 import ./options { Options }
-import ./picks { Event }
+import ./out_file { has_nothing_to_lose, is_no_input }
+import ./picks
 import ./report
 import ./sheet
 
@@ -19,73 +20,12 @@ import ./sheet
 claim never uses locator.Network.locate except [changes.compare, notes.add]
 claim never uses notes.add except [editing.edit_picks, show]
 
-// Only `save_picks` saves to a file that the analyst named. The others are new files in the temp
-// folder.
+// Only `out_file.save` saves to a file that the analyst named. The others are new files in the
+// temp folder.
 claim never uses files except [files.read, io.save, io.save_private, user.any_editor]
 claim never uses io.save_private except [drafts.keep, user.any_editor]
-claim never uses io.save except [save_picks]
-claim never uses save_picks except [run]
-
-fn refuse_input_as_out(options: Options) {
-  out = options.out else return
-  for input in [options.event, options.stations, options.model] {
-    is_same = io.is_same_file(out.path(), input.path()) catch e {
-      fail Stop { exit: :bad_setup, message: e.unquoted() }
-    }
-
-    if is_same {
-      fail Stop { exit: :bad_setup, message: "{out.path()}: --out can't be one of the input files" }
-    }
-  }
-}
-
-spec fn is_no_input(path: Path, options: Options) -> Bool {
-  io.is_same_file(path, options.event.path()) returned false
-    and io.is_same_file(path, options.stations.path()) returned false
-    and io.is_same_file(path, options.model.path()) returned false
-}
-
-// Whether the latest look at `path` found no file, an empty one, or one with just these bytes.
-spec fn has_nothing_to_lose(path: Path, bytes: [u8]) -> Bool {
-  (last io.stat(path) returned found
-      and if found is some(file) { file.kind != :file or file.size == 0 })
-    or (last io.read(path, _) returned held and held == bytes)
-}
-
-// Whether a file with anything but `text` in it is at `path`. A pipe or a device is never read.
-fn holds_other_than(path: Path, text: Str) -> Bool {
-  claim if succeeds and not result { has_nothing_to_lose(path, text) }
-
-  file = io.stat(path) else return false
-  file.kind == :file and file.size != 0 and (file.size != text.size or io.read(path) != text.bytes)
-}
-
-type NotSaved { message: Text }
-
-fn not_saved(reason: Str) -> NotSaved { NotSaved { message: "the picks weren't saved: {reason}" } }
-
-// Saves the edited picks to --out, if it was given.
-fn save_picks(options: Options, event: Event, edited: Event) fails NotSaved {
-  // What's saved to was found to be no input in this very call, so no editor has run since.
-  claim before io.save(path, _, _) { is_no_input(path, options) }
-  claim never uses programs
-
-  out = options.out else return
-  refuse_input_as_out(options) catch stop { fail not_saved(stop.message) }
-
-  text = picks.write(edited)
-  is_kept = (edited.is_same_as(event) and holds_other_than(out.path(), text)) catch e {
-    fail not_saved(e.unquoted())
-  }
-
-  if is_kept {
-    fail NotSaved {
-      message: "--out was kept, since you changed nothing and {out.path()} holds something else",
-    }
-  }
-
-  io.save(out.path(), text) catch e { fail not_saved(e.unquoted()) }
-}
+claim never uses io.save except [out_file.save]
+claim never uses out_file.save except [run]
 
 fn run(options: Options) {
   // The editor gets the event's picks, and what's relocated is what came back from it.
@@ -144,7 +84,7 @@ fn run(options: Options) {
   }
 
   Inputs { event, network } = inputs.read(options)
-  refuse_input_as_out(options)
+  out_file.check(options) catch e { fail Stop { exit: :bad_setup, message: e.message } }
 
   // The claim that the editor doesn't open for such an --out rests on this.
   prove if options.out is some(out) { is_no_input(out.path(), options) }
@@ -154,7 +94,7 @@ fn run(options: Options) {
   comparison = changes.compare(network, event, edited)
 
   var faults = List<Text>(), draft: Draft? = none
-  save_picks(options, event, edited) catch e { faults.push(e.message) }
+  out_file.save(options, event, edited) catch e { faults.push(e.message) }
 
   is_saved = options.out is not none and faults.is_empty()
   io.write_stdout(report.write(comparison, network.model)) catch e {
