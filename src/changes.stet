@@ -1,6 +1,6 @@
 // Locates an event before and after an edit, and sets each pick's two residuals side by side.
 import ./locator { Network, Origin, Seconds }
-import ./picks { Event, Pick, has_distinct_ids, in_time_order }
+import ./picks { Event, Pick, has_distinct_ids }
 import ./sheet
 
 // The old origin is none if the event had too few picks to locate.
@@ -141,9 +141,7 @@ pub fn origin_of(network: Network, event: Event) -> Origin? {
 
 // The origin of a sound sheet is that of any other with the same picks and depth.
 pub proof fn order_is_ignored(network: Network, other: Event, edited: Event) {
-  require sheet.is_sound(edited.picks, network.stations),
-    in_time_order(edited.picks) == in_time_order(other.picks)
-  require edited.depth == other.depth
+  require sheet.is_sound(edited.picks, network.stations), edited.is_same_as(other)
   claim if origin_of(network, other) is some(origin) and locator.is_locatable(edited.picks) {
     identical(origin, network.locate(edited.picks, edited.depth))
   }

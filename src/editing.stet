@@ -7,7 +7,7 @@ import ./changes
 import ./drafts { Draft, keep }
 import ./locator { Network }
 import ./notes { Noted }
-import ./picks { Event, in_time_order }
+import ./picks { Event }
 import ./sheet { Mode }
 
 pub type Reason =
@@ -174,12 +174,7 @@ spec fn has_fresh_notes(opened: Str, text: Str) -> Bool {
 
 // Whether the sheet that was opened showed an origin, and came back with the same picks and depth.
 fn ends_review(latest: Noted, opened: Str, accepted: Event) -> Bool {
-  claim if result { is_permutation(accepted.picks, latest.event.picks) }
-
-  opened == latest.text
-    and latest.origin is not none
-    and in_time_order(accepted.picks) == in_time_order(latest.event.picks)
-    and accepted.depth == latest.event.depth
+  opened == latest.text and latest.origin is not none and accepted.is_same_as(latest.event)
 }
 
 // An editor that dies while it saves can leave an empty file.

@@ -231,14 +231,3 @@ test "clearing the notes gives back each line as it was typed" (endings: [Ending
   expect sheet.join_lines(sheet.typed_lines(noted.text, :review)) == text
   expect noted.event == picks.read_event(noted.text) and noted.text.count(" km, az ") == 8
 }
-
-type Second = Int where 0 <= it <= 2
-
-test "any order of the same picks sorts the same way, even if their times tie" (
-  drawn: [(Second, Int); 12],
-) {
-  var tied = event()
-  for at, (second, _) in drawn { tied[at].time = samples.origin_time() + 1s * second }
-  shuffled = List.filled_by(12, at => at).sorted_by(at => drawn[at].1).map(at => tied[at])
-  expect picks.in_time_order(shuffled) == picks.in_time_order(tied)
-}

@@ -99,24 +99,18 @@ pub spec fn has_distinct_ids(picks: [Pick]) -> Bool {
   }
 }
 
-// Picks that have distinct ids come out the same, whatever order they were in.
+// The same picks come out the same, whatever order they were in, since no two different ones tie.
 pub fn in_time_order(picks: [Pick]) -> List<Pick> {
-  picks.sorted_by(pick => (pick.time, pick.id.label()))
+  picks.sorted_by(
+    pick => (pick.time, pick.id.station[..], pick.id.channel[..], pick.id.phase.letter, pick.weight)
+  )
 }
 
 // Whether the two have the same depth, and the same picks in any order.
 pub fn Event.is_same_as(self, other: Event) -> Bool {
-  claim if is_permutation(@picks, other.picks) and @depth == other.depth { result }
-  claim if result { @depth == other.depth }
-  claim if result {
-    every pick in @picks { other.picks.has(pick) }
-  }
+  claim result == (is_permutation(@picks, other.picks) and @depth == other.depth)
 
-  claim if result {
-    every pick in other.picks { @picks.has(pick) }
-  }
-
-  @depth == other.depth and Set.of(@picks) == Set.of(other.picks)
+  @depth == other.depth and in_time_order(@picks) == in_time_order(other.picks)
 }
 
 // Reads an event's file, in which no two picks may have the same id. Only the model can tell

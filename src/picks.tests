@@ -1,3 +1,5 @@
+import ./samples
+
 fn reason_for(line: Str) -> Malformed? {
   if read_line(line) is :malformed(reason) { reason } else { none }
 }
@@ -89,4 +91,24 @@ test "a time is read as the one that was typed, or not at all" {
   date = each("2016-12-31", "2015-06-30", "2024-02-29", "2027-02-29", "2027-04-31")
   typed = "{date}T{each("23:59", "23:60", "24:00", "08:15")}:{each(0..=61).zero_pad(2)}.250Z"
   if read_line("ALD HHZ P {typed} 1") is :pick(pick) { expect time.format(pick.time) == typed }
+}
+
+type Second = Int where 0 <= it <= 2
+
+test "any order of the same picks sorts the same way, even if their times tie" (
+  drawn: [(Second, Int); 12],
+) {
+  var tied = samples.event()
+  for at, (second, _) in drawn { tied[at].time = samples.origin_time() + 1s * second }
+  shuffled = List.filled_by(12, at => at).sorted_by(at => drawn[at].1).map(at => tied[at])
+  expect in_time_order(shuffled) == in_time_order(tied)
+}
+
+test "picks at one time sort as their labels do" {
+  codes: List<Code> = ["A", "A!", "AB", "B", "a"]
+  tied = codes.reversed().flat_map(station => {
+    codes.flat_map(channel => [Phase.s, :p].map(phase => samples.pick(station, channel, phase, 0)))
+  })
+
+  expect in_time_order(tied) == tied.sorted_by(pick => pick.id.label())
 }
