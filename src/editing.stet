@@ -5,8 +5,8 @@ import terminal { NoTerminal }
 import user
 import ./changes
 import ./drafts { Draft, keep }
-import ./locator { Network }
-import ./notes { Noted }
+import ./locator { Network, Origin }
+import ./notes
 import ./picks { Event }
 import ./sheet { Mode }
 
@@ -114,50 +114,75 @@ pub fn edit_picks(event: Event, network: Network, mode: Mode) -> Event fails Gav
 
   claim before keep(kept) { is_latest(kept) }
 
-  // The last sheet that had notes. It outlasts a refusal, so that the next can say what moved.
-  var noted: Noted? = if mode == :review { notes.add(sheet.write(event), network) } else { none }
-  var shown = if noted is some(first) { first.text } else { sheet.write(event) }
+  var round = match mode {
+    :single => Round { text: sheet.write(event) }
+    :review => noted_round(sheet.write(event), network, none)
+  }
+
   var is_reopened = false
   loop {
     invariant is_reopened == (user.any_editor.calls.size > 0)
-    invariant (noted is not none) == (mode == :review)
-    invariant if is_reopened { is_latest(shown) }
-    invariant if noted is some(latest) {
-      last notes.add returned made
-        and identical(made, latest)
-        and identical(latest.origin, changes.origin_of(network, latest.event))
-    }
+    invariant if is_reopened { is_latest(round.text) }
+    invariant if mode == :review { follows_last_notes(round, network) }
 
-    edited = open_editor(shown) catch e {
+    saved = open_editor(round.text) catch e {
       // A reopened sheet holds edits that are nowhere else.
-      if is_reopened { fail GaveUp { ..e, draft: keep(shown) } }
+      if is_reopened { fail GaveUp { ..e, draft: keep(round.text) } }
       fail e
     }
 
-    match sheet.judge(edited, network, mode) {
-      :accepted(accepted) => {
-        latest = noted else return accepted
-        if ends_review(latest, shown, accepted) {
-          proof changes.order_is_ignored(network, latest.event, accepted)
-          return accepted
+    match sheet.judge(saved, network, mode) {
+      :accepted(edited) => {
+        if mode == :single { return edited }
+        if round.located is some(shown) and edited.is_same_as(shown) {
+          proof changes.order_is_ignored(network, shown, edited)
+          return edited
         }
 
-        next = notes.add(edited, network, latest.origin)
-        shown = next.text
-        noted = next
+        round = noted_round(saved, network, round.last_origin)
       }
       :emptied => fail GaveUp { reason: :emptied }
       :refused(commented) => {
         // Without this, an editor that returns at once would be reopened forever. Comparing after
         // the comments are rewritten ignores any change to those, or to the line endings.
-        if commented == shown { fail GaveUp { reason: :still_refused, draft: keep(shown) } }
+        if commented == round.text {
+          fail GaveUp { reason: :still_refused, draft: keep(round.text) }
+        }
 
-        shown = commented
+        round = Round { text: commented, last_origin: round.last_origin }
       }
     }
 
     is_reopened = true
   }
+}
+
+// One opening of the editor.
+type Round {
+  text: Text,
+  located: Event? = none,       // the sheet's picks and depth, if it shows their origin
+  last_origin: Origin? = none,  // outlasts a refusal, so that the next notes can say what moved
+}
+
+fn noted_round(text: Str, network: Network, earlier: Origin?) -> Round {
+  noted = notes.add(text, network, earlier)
+  Round {
+    text: noted.text,
+    located: if noted.origin is none { none } else { noted.event },
+    last_origin: noted.origin,
+  }
+}
+
+// Whether the round has the last origin that was noted, and shows it only with those very notes.
+spec fn follows_last_notes(round: Round, network: Network) -> Bool {
+  last notes.add returned noted
+    and identical(round.last_origin, noted.origin)
+    and if round.located is some(event) {
+      round.text == noted.text
+        and event == noted.event
+        and noted.origin is not none
+        and identical(noted.origin, changes.origin_of(network, event))
+    }
 }
 
 // Whether this is the last sheet that was judged, with its refusals or its notes.
@@ -170,11 +195,6 @@ spec fn is_latest(text: Str) -> Bool {
 
 spec fn has_fresh_notes(opened: Str, text: Str) -> Bool {
   last notes.add(given, _, _) returned noted and given == text and opened == noted.text
-}
-
-// Whether the sheet that was opened showed an origin, and came back with the same picks and depth.
-fn ends_review(latest: Noted, opened: Str, accepted: Event) -> Bool {
-  opened == latest.text and latest.origin is not none and accepted.is_same_as(latest.event)
 }
 
 // An editor that dies while it saves can leave an empty file.
