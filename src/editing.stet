@@ -10,6 +10,8 @@ import ./notes
 import ./picks { Event }
 import ./sheet { Mode }
 
+part editing_terms
+
 pub type Reason =
   | no_editor
   | editor_failed(exec.ExitStatus)
@@ -23,96 +25,35 @@ pub data GaveUp { reason: Reason, draft: Draft? = none, left: Path? = none }
 
 // Returns what's in the first sheet that's accepted, or in a review, in the one that ends it.
 pub fn edit_picks(event: Event, network: Network, mode: Mode) -> Event fails GaveUp {
-  claim if succeeds { sheet.is_sound(result.picks, network.stations) }
-
-  // It succeeds just when the last sheet that was saved is accepted, and with what's in that sheet.
-  claim succeeds
-    == (last user.any_editor returned :saved(text)
-      and sheet.judge(text, network, mode) is :accepted(_))
-  claim if succeeds {
-    last user.any_editor returned :saved(text)
-      and sheet.judge(text, network, mode) == :accepted(result)
-  }
-
-  // The editor first gets the event's sheet, and after that only the last one, with its refusals
-  // or with notes.
-  claim before user.any_editor(opened, _, _) {
-    if user.any_editor called {
-      last user.any_editor returned :saved(text) and match sheet.judge(text, network, mode) {
-        :refused(commented) => opened == commented
-        :accepted(_) => mode == :review and has_fresh_notes(opened, text)
-        :emptied => false
-      }
-    } else if mode == :review {
-      has_fresh_notes(opened, sheet.write(event))
-    } else {
-      opened == sheet.write(event)
-    }
-  }
-
-  // Notes are made only in a review, for the event or for a sheet that was just accepted. Each set
-  // is compared with the origin of the one before.
+  // What the editor is given. A refused sheet is reopened, unless it would be the very one that was
+  // just closed.
+  claim before user.any_editor(opened, _, _) { is_next_sheet(opened, event, network, mode) }
   claim before notes.add(given, used, earlier) {
-    mode == :review
-      and identical(used, network)
-      and if user.any_editor called {
-        last user.any_editor returned :saved(text)
-          and given == text
-          and sheet.judge(text, network, mode) is :accepted(_)
-          and last notes.add returned previous
-          and identical(earlier, previous.origin)
-      } else {
-        given == sheet.write(event) and earlier is none
-      }
+    mode == :review and identical(used, network) and are_notes_due(given, earlier, event, network)
   }
 
-  // A review ends on the picks and the depth that its last sheet opened with, and on the origin
-  // that it showed.
-  claim if succeeds and mode == :review {
-    last user.any_editor(opened, _, _) returned _
-      and last notes.add returned shown
-      and opened == shown.text
-      and is_permutation(result.picks, shown.event.picks)
-      and result.depth == shown.event.depth
-      and shown.origin is some(origin)
-      and identical(origin, network.locate(result.picks, result.depth))
-  }
-
-  // A refused sheet is reopened, unless it would be the very one that was just closed.
   claim if last user.any_editor(opened, _, _) returned :saved(text)
       and sheet.judge(text, network, mode) is :refused(commented) {
     commented == opened
   }
 
-  // Once a sheet has been reopened, giving up leaves a draft, unless the analyst emptied the sheet.
-  claim if fails GaveUp { reason, draft: none, .. } {
-    reason is :emptied or (user.any_editor.calls.size == 1 and reason is not :still_refused)
+  // What's returned. It succeeds just when the last sheet that was saved is accepted.
+  claim if last_verdict(network, mode) is some(:accepted(edited)) {
+    succeeds and result == edited
+  } else {
+    fails
   }
 
-  claim if fails GaveUp { reason: :emptied, .. } { last sheet.judge returned :emptied }
+  claim if succeeds { sheet.is_sound(result.picks, network.stations) }
+  claim if succeeds and mode == :review { was_last_shown(result, network) }
 
-  // If the editor fails on a reopened sheet, that whole sheet is the draft, whatever else is left.
-  claim user.any_editor.calls.size == 1
-    or last user.any_editor returned :saved(_)
-    or (fails GaveUp { draft: some(draft), .. }
-      and last keep(text) returned kept
-      and identical(draft, kept)
-      and is_latest(text))
-
-  // A file that the editor left is named just when it's found to have something in it.
-  claim after user.any_editor returned :draft_left(path, _) {
-    fails GaveUp { left, .. } and match left {
-      some(named) => named == path and has_bytes(path) returned true
-      none => has_bytes(path) returned false
-    }
-  }
-
-  // A draft is the last sheet that was reopened.
-  claim if fails GaveUp { draft: some(draft), .. } {
-    last keep returned kept and identical(kept, draft)
-  }
-
+  // What's left after giving up. Once a sheet has been reopened, the last such sheet is the draft,
+  // whatever else is left, unless the analyst emptied it.
   claim before keep(kept) { is_latest(kept) }
+  claim if fails GaveUp { reason, draft, .. } { is_right_draft(draft, reason) }
+  claim after user.any_editor returned :draft_left(path, _) {
+    fails GaveUp { left, .. } and is_named_unless_empty(path, left)
+  }
 
   var round = match mode {
     :single => Round { text: sheet.write(event) }
@@ -171,30 +112,6 @@ fn noted_round(text: Str, network: Network, earlier: Origin?) -> Round {
     located: if noted.origin is none { none } else { noted.event },
     last_origin: noted.origin,
   }
-}
-
-// Whether the round has the last origin that was noted, and shows it only with those very notes.
-spec fn follows_last_notes(round: Round, network: Network) -> Bool {
-  last notes.add returned noted
-    and identical(round.last_origin, noted.origin)
-    and if round.located is some(event) {
-      round.text == noted.text
-        and event == noted.event
-        and noted.origin is not none
-        and identical(noted.origin, changes.origin_of(network, event))
-    }
-}
-
-// Whether this is the last sheet that was judged, with its refusals or its notes.
-spec fn is_latest(text: Str) -> Bool {
-  (last sheet.judge returned :refused(commented) and text == commented)
-    or (last sheet.judge returned :accepted(_)
-      and last notes.add returned noted
-      and text == noted.text)
-}
-
-spec fn has_fresh_notes(opened: Str, text: Str) -> Bool {
-  last notes.add(given, _, _) returned noted and given == text and opened == noted.text
 }
 
 // An editor that dies while it saves can leave an empty file.
