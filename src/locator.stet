@@ -187,13 +187,16 @@ fn Fit.trial(self, wanted_place: Place, wanted_depth_km: F64) -> Trial {
   trial
 }
 
+// Which way a step may go. A sideways one moves only the epicenter.
+type Direction = sideways | any_way
+
 // Solves the damped normal equations by Cramer's rule. The step isn't finite if they're singular.
-fn Trial.step(self, damping: F64, depth: Depth) -> Vec3<F64> {
+fn Trial.step(self, damping: F64, direction: Direction) -> Vec3<F64> {
   north = @normal[0] + vec3(damping, 0.0, 0.0)
   east = @normal[1] + vec3(0.0, damping, 0.0)
-  (down, pull) = match depth {
-    :free => (@normal[2] + vec3(0.0, 0.0, damping), @downhill.z)
-    :held => (vec3(0.0, 0.0, 1.0), 0.0)
+  (down, pull) = match direction {
+    :any_way => (@normal[2] + vec3(0.0, 0.0, damping), @downhill.z)
+    :sideways => (vec3(0.0, 0.0, 1.0), 0.0)
   }
 
   scaled = east.cross(down).scale(@downhill.x)
@@ -202,20 +205,18 @@ fn Trial.step(self, damping: F64, depth: Depth) -> Vec3<F64> {
   scaled.scale(1.0 / north.dot(east.cross(down)))
 }
 
-type Depth = free | held
-
 const max_steps = 200
 const settled_km = 1e-6
 const first_damping = 1e-4
 
 // Goes downhill until the steps are too short to matter, or one takes less than the share
 // `min_gain` off the misfit. It never takes one that fits worse.
-fn Fit.descend(self, start: Trial, depth: Depth, min_gain: F64 = 0.0) -> Trial {
+fn Fit.descend(self, start: Trial, direction: Direction, min_gain: F64 = 0.0) -> Trial {
   claim if @holds(start) { @holds(result) }
 
   var best = start, damping = first_damping
   for _ in 0..max_steps {
-    step = @allowed_step(best, damping, depth)
+    step = @allowed_step(best, damping, direction)
     if step.length() < settled_km { break }
 
     if step.is_finite() {
@@ -235,23 +236,23 @@ fn Fit.descend(self, start: Trial, depth: Depth, min_gain: F64 = 0.0) -> Trial {
   best
 }
 
-// A step that's cut off at the top or the bottom would be the wrong one for the epicenter, so the
-// depth is held there.
-fn Fit.allowed_step(self, from: Trial, damping: F64, depth: Depth) -> Vec3<F64> {
-  step = from.step(damping, depth)
+// A step that's cut off at the top or the bottom would be the wrong one for the epicenter, so it
+// goes sideways there.
+fn Fit.allowed_step(self, from: Trial, damping: F64, direction: Direction) -> Vec3<F64> {
+  step = from.step(damping, direction)
   limit_km = if step.z < 0.0 { @model.top_km } else { max_depth_km }
-  if from.depth_km == limit_km { from.step(damping, :held) } else { step }
+  if from.depth_km == limit_km { from.step(damping, :sideways) } else { step }
 }
 
 fn Fit.stepped(self, from: Trial, step: Vec3<F64>) -> Trial {
   @trial(from.place.moved(step.x, step.y), from.depth_km + step.z)
 }
 
-// Depth is the least certain unknown, so it's only freed once the epicenter is close. The free
-// descent can then stall against an interface or the surface, so the epicenter gets a last turn.
+// Depth is the least certain unknown, so it only moves once the epicenter is close. That descent
+// can then stall against an interface or the surface, so the epicenter gets a last turn.
 fn Fit.settle(self, place: Place, depth_km: F64) -> Trial {
-  near = @descend(@trial(place, depth_km), :held)
-  @descend(@descend(near, :free), :held)
+  near = @descend(@trial(place, depth_km), :sideways)
+  @descend(@descend(near, :any_way), :sideways)
 }
 
 const max_slides = 30
@@ -267,8 +268,10 @@ fn Fit.slide(self, start: Trial) -> Trial {
   for _ in 0..max_slides {
     along = @along_crease(best) else break
     for damping in slide_dampings {
-      step = @allowed_step(along, damping, :free)
-      if step.is_finite() { best = @better(best, @descend(@stepped(along, step), :free)) }
+      step = @allowed_step(along, damping, :any_way)
+      if step.is_finite() {
+        best = @better(best, @descend(@stepped(along, step), :any_way))
+      }
     }
 
     if @score(along) - @score(best) < slide_gain_seconds { break }
@@ -332,9 +335,9 @@ fn Fit.scatter(self, center: Place, radius_km: F64) -> Trial {
     place = center.moved(km * bearing.cos(), km * bearing.sin())
     start = @trial(place, @start_depth_km(index, down))
 
-    // Some minima are only reached if the depth is held at first, and others only if it isn't.
-    near = if index % 2 == 0 { start } else { @descend(start, :held, scatter_gain) }
-    @descend(near, :free, scatter_gain)
+    // Some minima are only reached by going sideways at first, and others only by not doing so.
+    near = if index % 2 == 0 { start } else { @descend(start, :sideways, scatter_gain) }
+    @descend(near, :any_way, scatter_gain)
   })
 
   best = ends.min_by(end => @score(end)) else panic("there are starts")

@@ -6,7 +6,7 @@ import ./locator { Origin, Seconds }
 import ./velocity
 
 // A search can stop just short of a limit. This is half of the last digit that a depth is given to.
-const held_km = 0.005
+const at_limit_km = 0.005
 
 pub fn write(comparison: Comparison, model: velocity.Model) -> Text {
   [origins(comparison, model), residuals(comparison.rows)].join("\n")
@@ -62,8 +62,10 @@ pub fn marks(origin: Origin, model: velocity.Model) -> List<Text> {
     found.push("depth held as asked")
   } else {
     // Such a depth is where the search had to stop, and not one that the picks chose.
-    if origin.depth_km - model.top_km < held_km { found.push("depth held at the model's top") }
-    if velocity.max_depth_km - origin.depth_km < held_km { found.push("depth held at its limit") }
+    if origin.depth_km - model.top_km < at_limit_km { found.push("depth held at the model's top") }
+    if velocity.max_depth_km - origin.depth_km < at_limit_km {
+      found.push("depth held at its limit")
+    }
   }
 
   if origin.nearest_km > velocity.local_km {
