@@ -68,13 +68,12 @@ fn Network.best_fit(self, used: [Pick], depth: HeldKm?) -> Origin {
   claim is_held_at(result, depth)
 
   first = used[0]
-  first_station = @stations.sensor(first.id).place
   fit = Fit {
     model: @model,
     arrivals: used.map(pick => @arrival(pick, first.time)),
-    first_station,
-    held_km: depth.map(km => F64(km)),
-    is_borehole: used.all(pick => first_station.is_same_as(@stations.sensor(pick.id).place)),
+    first_station: @stations.sensor(first.id).place,
+    layout: Layout.of(used.map(pick => @stations.sensor(pick.id).place)),
+    depth: if depth is some(km) { :held(F64(km)) } else { :free(top_km: @model.top_km) },
   }
 
   best = fit.search()
@@ -89,7 +88,7 @@ fn Network.best_fit(self, used: [Pick], depth: HeldKm?) -> Origin {
     rms_seconds: best.misfit.sqrt(),
     nearest_km: distances.min() else panic("there are arrivals"),
     is_held: depth is not none,
-    is_bearing_unknown: fit.is_borehole,
+    is_bearing_unknown: fit.layout is :borehole(_),
   }
 }
 
@@ -118,15 +117,62 @@ fn Arrival.delay<T: Elementary>(
   @seconds - model.travel_time(@phase, frame.distance(north, east, @point), depth, @depth_km)
 }
 
-// `first_station` is the first to record the event. With `held_km`, every trial is at that depth.
-// In a borehole, all of the arrivals are at one place. Every bearing from it then fits alike, so
-// every trial is due north.
+// Where the stations are. In a borehole, all of the arrivals are at one place.
+type Layout = spread_out(mean_km: F64) | borehole(Place)
+
+// `places` has one for each arrival, from the first. The mean is of their distances from that one.
+fn Layout.of(places: [Place]) -> Layout {
+  first = places[0]
+  if places.all(place => first.is_same_as(place)) { return :borehole(first) }
+  :spread_out(places.sum(place => first.km_to(place)) / F64(places.size))
+}
+
+// Every bearing from a borehole fits alike, so its sources are all due north.
+fn Layout.allowed_place(self, wanted: Place) -> Place {
+  match self {
+    :spread_out(_) => wanted
+    :borehole(well) => well.north_as_far_as(wanted)
+  }
+}
+
+// A borehole has no width to go by, and no slope leads away from it, so starts there would stay.
+const borehole_radius_km = 10.0
+
+// How far out to scatter starts.
+fn Layout.radius_km(self) -> F64 {
+  match self {
+    :spread_out(mean_km) => mean_km
+    :borehole(_) => borehole_radius_km
+  }
+}
+
+// Whether the fit chooses the depth, or the analyst holds it.
+type Depth = free(top_km: F64) | held(km: F64)
+
+fn Depth.allowed_km(self, wanted_km: F64) -> F64 {
+  match self {
+    :free(top_km) => wanted_km.clamp(top_km, max_depth_km)  // A source can't be in the air.
+    :held(km) => km
+  }
+}
+
+// A source at this depth, as what a step changes: km north, km east and depth. A held depth has no
+// slope, so a step in any direction is the best one for the epicenter alone.
+fn Depth.unknowns(self, depth_km: F64) -> [Dual<F64, 3>; 3] {
+  [north, east, down] = Dual.variables([0.0, 0.0, depth_km])
+  match self {
+    :free(_) => [north, east, down]
+    :held(_) => [north, east, Dual<F64, 3>(depth_km)]
+  }
+}
+
+// What's to be fitted. `first_station` is the first to record the event.
 type Fit {
   model: read velocity.Model,
   arrivals: List<Arrival>,
   first_station: Place,
-  held_km: F64?,
-  is_borehole: Bool,
+  layout: Layout,
+  depth: Depth,
 }
 
 // A source, with the origin time that suits it best and the weighted mean of its squared residuals.
@@ -141,7 +187,7 @@ type Trial {
 }
 
 spec fn Fit.holds(self, trial: Trial) -> Bool {
-  if @held_km is some(km) { identical(trial.depth_km, km) }
+  if @depth is :held(km) { identical(trial.depth_km, km) }
 }
 
 // The best origin time is the weighted mean of the delays, which leaves three unknowns to solve
@@ -149,16 +195,9 @@ spec fn Fit.holds(self, trial: Trial) -> Bool {
 fn Fit.trial(self, wanted_place: Place, wanted_depth_km: F64) -> Trial {
   claim @holds(result)
 
-  place = if @is_borehole { @first_station.north_as_far_as(wanted_place) } else { wanted_place }
-
-  // A source can't be in the air.
-  depth_km = @held_km else wanted_depth_km.clamp(@model.top_km, max_depth_km)
-  frame = place.frame()
-  var source = Dual.variables([0.0, 0.0, depth_km])
-
-  // A held depth has no slope, so every step is the best one for the epicenter alone.
-  if @held_km is not none { source[2] = Dual<F64, 3>(depth_km) }
-
+  place = @layout.allowed_place(wanted_place)
+  depth_km = @depth.allowed_km(wanted_depth_km)
+  (frame, source) = (place.frame(), @depth.unknowns(depth_km))
   delays = @arrivals.map(arrival => arrival.delay(@model, frame, source))
   total_weight = @arrivals.sum(arrival => arrival.weight)
 
@@ -355,6 +394,23 @@ fn Fit.start_depth_km(self, index: Size, share: F64) -> F64 {
   }
 }
 
+// The misfit has false minima: on the wrong side of a row of stations, far outside a small network,
+// and at depths where a first arrival changes from one ray to another. So this scatters starts
+// around the first station and around the best of those, and then looks further.
+fn Fit.search(self) -> Trial {
+  claim @holds(result)
+
+  radius_km = @layout.radius_km()
+  first = @scatter(@first_station, radius_km)
+  rough = @better(first, @scatter(first.place, radius_km))
+  best = match @depth {
+    :free(_) => @try_other_depths(rough)
+    :held(_) => @scatter_widely(rough, radius_km)
+  }
+
+  @slide(best)
+}
+
 // In km below the model's top.
 const start_depths = [
   0.5, 1.5, 3.0, 5.0, 7.0, 10.0, 13.0, 17.0, 22.0, 28.0, 36.0, 50.0, 100.0, 300.0,
@@ -365,18 +421,9 @@ const depth_hops = [0.05, 0.1, 0.2, 0.5, 1.0, 2.0, 4.0]
 const max_hop_rounds = 8
 const same_depth_km = 0.005
 
-// The misfit has false minima: on the wrong side of a row of stations, far outside a small network,
-// and at depths where a first arrival changes from one ray to another. So this scatters starts
-// around the first station and around the best of those, and then tries many depths below that,
-// unless the depth is held.
-fn Fit.search(self) -> Trial {
-  claim @holds(result)
-
-  radius = @radius_km()
-  var best = @scatter(@first_station, radius)
-  best = @better(best, @scatter(best.place, radius))
-  if @held_km is not none { return @search_held(best, radius) }
-
+// Starts again at many depths below the best epicenter so far, and then at some near the best one.
+fn Fit.try_other_depths(self, start: Trial) -> Trial {
+  var best = start
   for below_top in start_depths {
     best = @better(best, @slide(@settle(best.place, @model.top_km + below_top)))
   }
@@ -391,32 +438,21 @@ fn Fit.search(self) -> Trial {
     if (best.depth_km - from.depth_km).abs() < same_depth_km { break }
   }
 
-  @slide(best)
+  best
 }
 
-// A borehole has no width to go by, and no slope leads away from it, so starts there would stay.
-const borehole_radius_km = 10.0
-
-// How far out to scatter starts: the stations' mean distance from the first.
-fn Fit.radius_km(self) -> F64 {
-  if @is_borehole { return borehole_radius_km }
-
-  frame = @first_station.frame()
-  @arrivals.sum(arrival => frame.distance(0.0, 0.0, arrival.point)) / F64(@arrivals.size)
-}
-
-// As multiples of the network's radius.
-const held_scatter_scales = [16.0, 4.0]
+// As multiples of the layout's radius.
+const wide_scales = [16.0, 4.0]
 
 // With no other depth to come from, a narrow minimum where head waves overtake the direct rays is
 // easily missed. That can be far outside a small network, so this scatters more widely.
-fn Fit.search_held(self, start: Trial, radius_km: F64) -> Trial {
+fn Fit.scatter_widely(self, start: Trial, radius_km: F64) -> Trial {
   var best = start
-  for scale in held_scatter_scales {
+  for scale in wide_scales {
     best = @better(best, @scatter(@first_station, scale * radius_km))
   }
 
-  @slide(@better(best, @scatter(best.place, radius_km)))
+  @better(best, @scatter(best.place, radius_km))
 }
 
 fn Fit.better(self, best: Trial, other: Trial) -> Trial {
