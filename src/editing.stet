@@ -4,11 +4,12 @@ import io
 import terminal { NoTerminal }
 import user
 import ./changes
+import ./comments { Mode }
 import ./drafts { Draft, keep }
 import ./locator { Network, Origin }
 import ./notes
 import ./picks { Event }
-import ./sheet { Mode }
+import ./sheet
 
 part editing_terms
 

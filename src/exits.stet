@@ -1,9 +1,9 @@
 // How a run ends early: its exit code, and what the analyst is told.
 import io
 import system
+import ./comments { Mode }
 import ./drafts { Draft }
 import ./editing { GaveUp }
-import ./sheet { Mode }
 
 pub table Exit | code: u8 {
   gave_up      | 1

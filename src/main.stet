@@ -4,6 +4,7 @@ import io
 import sockets
 import user
 import ./changes
+import ./comments { Mode }
 import ./drafts { Draft }
 import ./editing
 import ./exits { Stop }
@@ -89,7 +90,7 @@ fn run(options: Options) {
   // The claim that the editor doesn't open for such an --out rests on this.
   prove if options.out is some(out) { is_no_input(out.path(), options) }
 
-  mode: sheet.Mode = if options.review { :review } else { :single }
+  mode: Mode = if options.review { :review } else { :single }
   edited = editing.edit_picks(event, network, mode) catch e { fail exits.stop_for(e, mode) }
   comparison = changes.compare(network, event, edited)
 

@@ -1,9 +1,10 @@
 // The notes that show, in the sheet itself, how well its picks fit their origin.
 import ./changes
+import ./comments { note, note_marker }
 import ./locator { Network, Origin, Seconds }
 import ./picks { Code, Event, Line, Phase, Pick }
 import ./report
-import ./sheet { note, note_marker }
+import ./sheet
 import ./velocity { local_km }
 
 // A sheet with notes, and what they describe. There's no origin if the picks are too few.
@@ -12,14 +13,14 @@ pub data Noted { text: Text, event: Event, origin: Origin? }
 // Locates the sheet's picks, and replaces our comments with the notes for that origin.
 // `earlier` is the last origin that was shown.
 pub fn add(text: Str, network: Network, earlier: Origin? = none) -> Noted {
-  spec typed = sheet.typed_lines(text, :review)
+  spec typed = comments.typed_lines(text, :review)
   spec read = typed.map(line => picks.read_line(line))
   claim result.event == sheet.event_in(read)
   claim identical(result.origin, changes.origin_of(network, result.event))
   claim if result.origin is some(origin) { locator.is_held_at(origin, result.event.depth) }
   claim result.text == sheet.join_lines(with_notes(network, result.origin, earlier, typed, read))
 
-  texts = sheet.typed_lines(text, :review)
+  texts = comments.typed_lines(text, :review)
   lines = texts.map(line => picks.read_line(line))
   event = sheet.event_in(lines)
   origin = changes.origin_of(network, event)

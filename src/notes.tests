@@ -228,6 +228,6 @@ test "clearing the notes gives back each line as it was typed" (endings: [Ending
 
   text = sheet.join_lines(typed)
   noted = add(text, network())
-  expect sheet.join_lines(sheet.typed_lines(noted.text, :review)) == text
+  expect sheet.join_lines(comments.typed_lines(noted.text, :review)) == text
   expect noted.event == picks.read_event(noted.text) and noted.text.count(" km, az ") == 8
 }

@@ -1,3 +1,4 @@
+import ./comments { note_marker }
 import ./picks { Phase }
 import ./samples { event, network }
 
@@ -63,7 +64,8 @@ test "each other mistake gets its comment, and only once" {
 test "a comment goes away once its line is mended" {
   :refused(first) = verdict("{base}ALD BHZ P 2027-01-07T08:15:02Z 1\noops") else panic("refused")
   :refused(second) = verdict(first.replace("ALD BHZ", "ALD HHZ")) else panic("still refused")
-  expect second.count(marker) == 1 and second.contains("08:15:02Z 1\noops  {marker}")
+  expect second.count(refusal_marker) == 1
+    and second.contains("08:15:02Z 1\noops  {refusal_marker}")
   expect verdict(second.replace("oops", "")) is :accepted(_)
 }
 
@@ -131,7 +133,7 @@ test "just the offending lines get comments, and every line is kept" (entries: L
     :refused(reopened) => {
       expect offends.has(true) and reopened.starts_with(base)
       lines = reopened.trim_prefix(base).lines()
-      expect lines.map(line => line.contains(marker)) == offends
+      expect lines.map(line => line.contains(refusal_marker)) == offends
       expect lines.map(line => Text(line.cut_text("  #").0)) == entries.map(entry => entry.line())
     }
     :emptied => panic("the base has picks")
@@ -140,7 +142,7 @@ test "just the offending lines get comments, and every line is kept" (entries: L
 
 test "any text that's refused comes back with a comment, and is refused again" (text: Text) {
   if verdict(text) is :refused(reopened) {
-    expect reopened.contains(marker) and verdict(reopened) is :refused(_)
+    expect reopened.contains(refusal_marker) and verdict(reopened) is :refused(_)
   }
 }
 
@@ -177,22 +179,17 @@ test "a word that's typed at the end of any line comes back on it" (pieces: List
 test "so does one after the comment about too few picks" {
   :refused(reopened) = verdict(base.replace("EGG", "# EGG")) else panic("they're too few")
   :refused(again) = verdict(reopened.replace("\nCOL HHZ", " mine\nCOL HHZ")) else panic("still")
-  expect again.count("mine") == 1 and again.count(marker) == 1
-}
-
-test "lines that were joined lose each of our comments, and nothing else" {
-  joined = "one  {refusal("first")} two  {refusal("second")} three"
-  expect without_ours(joined, :single) == some("one  # two  # three")
+  expect again.count("mine") == 1 and again.count(refusal_marker) == 1
 }
 
 test "a review clears a note just as it does a refusal" (pieces: List<Piece>) {
   text = "oops\n{sheet_of(pieces)}"
-  expect verdict(text, :review) == verdict(text.replace(note_marker, marker))
+  expect verdict(text, :review) == verdict(text.replace(note_marker, refusal_marker))
 }
 
 test "outside a review, what looks like a note is the analyst's, and stays" {
   :refused(reopened) = verdict("# FIT: mine #\noops  # FIT: good") else panic("it offends")
-  expect reopened.starts_with("# FIT: mine #\noops  # FIT: good  {marker}")
+  expect reopened.starts_with("# FIT: mine #\noops  # FIT: good  {refusal_marker}")
 }
 
 test "an S in a leap second isn't accepted before the next day's P" {
