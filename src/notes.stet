@@ -4,7 +4,7 @@ import ./comments { note, note_marker }
 import ./locator { Network, Origin, Seconds }
 import ./picks { Code, Event, Line, Phase, Pick }
 import ./report
-import ./sheet
+import ./sheet_lines { SheetLine }
 import ./velocity { local_km }
 
 // A sheet with notes, and what they describe. There's no origin if the picks are too few.
@@ -13,53 +13,47 @@ pub data Noted { text: Text, event: Event, origin: Origin? }
 // Locates the sheet's picks, and replaces our comments with the notes for that origin.
 // `earlier` is the last origin that was shown.
 pub fn add(text: Str, network: Network, earlier: Origin? = none) -> Noted {
-  spec typed = comments.typed_lines(text, :review)
-  spec read = typed.map(line => picks.read_line(line))
-  claim result.event == sheet.event_in(read)
+  spec read = sheet_lines.read(text, :review)
+  claim result.event == sheet_lines.event_in(read)
   claim identical(result.origin, changes.origin_of(network, result.event))
   claim if result.origin is some(origin) { locator.is_held_at(origin, result.event.depth) }
-  claim result.text == sheet.join_lines(with_notes(network, result.origin, earlier, typed, read))
+  claim result.text == sheet_lines.join(with_notes(network, result.origin, earlier, read))
 
-  texts = comments.typed_lines(text, :review)
-  lines = texts.map(line => picks.read_line(line))
-  event = sheet.event_in(lines)
+  lines = sheet_lines.read(text, :review)
+  event = sheet_lines.event_in(lines)
   origin = changes.origin_of(network, event)
-  noted = with_notes(network, origin, earlier, texts, lines)
-  Noted { text: sheet.join_lines(noted), event, origin }
+  noted = with_notes(network, origin, earlier, lines)
+  Noted { text: sheet_lines.join(noted), event, origin }
 }
 
-// `lines` is what each of the `texts` reads as.
 fn with_notes(
   network: Network,
   origin: Origin?,
   earlier: Origin?,
-  texts: [Text],
-  lines: [Line],
+  lines: [SheetLine],
 ) -> List<Text> {
-  require texts.size == lines.size
-
   // The analyst's lines stay in order, and all that comes above or below them is notes.
   spec top = if origin is none { 1 } else if earlier is none { 2 } else { 3 }
-  claim result.size >= top + texts.size
+  claim result.size >= top + lines.size
   claim every at, line in result {
-    if at < top or at >= top + texts.size { line.starts_with(note_marker) }
+    if at < top or at >= top + lines.size { line.starts_with(note_marker) }
   }
 
   // Just the picks on listed channels gain a note, which begins with their residual at this origin.
-  claim every at, text in texts {
-    if origin is some(found) and lines[at] is :pick(pick) and network.stations.lists(pick.id) {
+  claim every at, line in lines {
+    if origin is some(found) and line.content is :pick(pick) and network.stations.lists(pick.id) {
       result[top + at].starts_with(
-        "{text}  {note_marker} {report.signed(network.residual(found, pick))} s,"
+        "{line.text}  {note_marker} {report.signed(network.residual(found, pick))} s,"
       )
     } else {
-      result[top + at] == text
+      result[top + at] == line.text
     }
   }
 
-  located = origin else return [note("too few picks to locate")] + texts
-  picked = sheet.picks_in(lines)
+  located = origin else return [note("too few picks to locate")] + lines.map(line => line.text)
+  picked = sheet_lines.picks_in(lines)
   origin_notes(network, located, picked, earlier)
-    + with_pick_notes(texts, readings(network, located, lines))
+    + with_pick_notes(network, located, lines)
     + missing_picks(network, located, picked).map(missing => missing.note())
 }
 
@@ -101,11 +95,7 @@ fn widest_gap(azimuths: [F64]) -> F64 {
 // How one pick fits an origin, and where its sensor is from the epicenter.
 data Reading { weight: picks.Weight, residual: Seconds, km: F64, azimuth: F64 }
 
-// There's one for each line that's a pick on a listed channel.
-fn readings(network: Network, origin: Origin, lines: [Line]) -> List<Reading?> {
-  lines.map(line => reading_of(network, origin, line))
-}
-
+// There's one for a line that's a pick on a listed channel.
 fn reading_of(network: Network, origin: Origin, line: Line) -> Reading? {
   :pick(pick) = line else return none
   if not network.stations.lists(pick.id) { return none }
@@ -137,14 +127,10 @@ fn find_worst(found: [Reading?]) -> Int? {
   if misfit(found[at]) > 0 { at } else { none }
 }
 
-fn with_pick_notes(texts: [Text], found: [Reading?]) -> List<Text> {
-  require texts.size == found.size
-
-  worst = find_worst(found)
-  List.filled_by(texts.size, at => match found[at] {
-    some(reading) => "{texts[at]}  {reading.note(worst == at)}"
-    none => texts[at]
-  })
+fn with_pick_notes(network: Network, origin: Origin, lines: [SheetLine]) -> List<Text> {
+  readings = lines.map(line => reading_of(network, origin, line.content))
+  worst = find_worst(readings)
+  sheet_lines.annotated(lines, at => readings[at].map(reading => reading.note(worst == at)))
 }
 
 fn Reading.note(self, is_worst: Bool) -> Text {

@@ -1,4 +1,5 @@
 import ./samples { event, network }
+import ./sheet
 import ./stations
 
 // The first sheet of an event on the example's stations, and on any in `more_rows`.
@@ -226,8 +227,8 @@ test "clearing the notes gives back each line as it was typed" (endings: [Ending
     typed.push(" {pick.cells().join("\t")}{endings[at].text}")
   }
 
-  text = sheet.join_lines(typed)
+  text = sheet_lines.join(typed)
   noted = add(text, network())
-  expect sheet.join_lines(comments.typed_lines(noted.text, :review)) == text
+  expect sheet_lines.join(comments.typed_lines(noted.text, :review)) == text
   expect noted.event == picks.read_event(noted.text) and noted.text.count(" km, az ") == 8
 }

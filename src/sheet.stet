@@ -1,8 +1,9 @@
 // The sheet that the analyst edits: what makes it acceptable, and the reasons to give if it isn't.
 import time
-import ./comments { Mode, refusal, refusal_marker, typed_lines }
+import ./comments { Mode, refusal, refusal_marker }
 import ./locator { Network, min_arrivals, min_stations }
-import ./picks { Event, HeldKm, Line, Malformed, Pick, PickId }
+import ./picks { Event, HeldKm, Malformed, Pick, PickId }
+import ./sheet_lines { SheetLine, event_in, picks_in }
 import ./stations { Stations }
 import ./velocity
 
@@ -43,31 +44,29 @@ spec fn is_s_before_p(s: Pick, p: Pick) -> Bool {
   s.id.station == p.id.station and s.id.phase == :s and p.id.phase == :p and s.time < p.time
 }
 
-spec fn offends(lines: [Line], at: Int, network: Network) -> Bool {
+spec fn offends(lines: [SheetLine], at: Int, network: Network) -> Bool {
   require 0 <= at < lines.size
 
-  match lines[at] {
+  match lines[at].content {
     :blank => false
     :malformed(_) => true
     :depth(km) => not network.model.top_km <= F64(km) <= 800.0
-      or any line in lines[..at] { line is :depth(_) | :malformed(:depth) }
+      or any line in lines[..at] { line.content is :depth(_) | :malformed(:depth) }
     :pick(pick) => not is_listed(pick, network.stations)
-      or any line in lines { line is :pick(p) and is_s_before_p(pick, p) }
-      or any line in lines[..at] { line is :pick(earlier) and earlier.id == pick.id }
+      or any line in lines { line.content is :pick(p) and is_s_before_p(pick, p) }
+      or any line in lines[..at] { line.content is :pick(earlier) and earlier.id == pick.id }
   }
 }
 
 // Whether `reopened` has just these lines, in order and each with a line ending, and our comment
 // after each one that offends and no other.
-spec fn is_marked(reopened: [u8], texts: [Text], lines: [Line], network: Network) -> Bool {
-  require texts.size == lines.size
-
+spec fn is_marked(reopened: [u8], lines: [SheetLine], network: Network) -> Bool {
   parts = reopened.parts('\n')
-  parts.size == texts.size + 1 and parts[texts.size].size == 0 and every at, text in texts {
+  parts.size == lines.size + 1 and parts[lines.size].size == 0 and every at, line in lines {
     if offends(lines, at, network) {
-      parts[at].starts_with(text.bytes + "  " + refusal_marker)
+      parts[at].starts_with(line.text.bytes + "  " + refusal_marker)
     } else {
-      parts[at] == text.bytes
+      parts[at] == line.text.bytes
     }
   }
 }
@@ -76,11 +75,10 @@ pub fn judge(text: Str, network: Network, mode: Mode) -> Verdict {
   claim if result is :accepted(accepted) { is_sound(accepted.picks, network.stations) }
 
   // It's refused if a line offends, and otherwise only for having too few picks.
-  spec typed = typed_lines(text, mode)
-  spec read = typed.map(line => picks.read_line(line))
+  spec read = sheet_lines.read(text, mode)
   spec is_faulty = any at in 0..read.size { offends(read, at, network) }
   claim if is_faulty {
-    result is :refused(reopened) and is_marked(reopened, typed, read, network)
+    result is :refused(reopened) and is_marked(reopened, read, network)
   }
 
   claim if not is_faulty and locator.is_locatable(picks_in(read)) {
@@ -91,30 +89,30 @@ pub fn judge(text: Str, network: Network, mode: Mode) -> Verdict {
   claim if result is :accepted(accepted) {
     match accepted.depth {
       some(km) => network.model.top_km <= F64(km) <= 800.0
-        and read.has(:depth(km))
+        and any line in read { line.content == :depth(km) }
         and every line in read {
-          if line is :depth(typed_km) { typed_km == km }
+          if line.content is :depth(typed_km) { typed_km == km }
         }
-      none => every line in read { line is :blank | :pick(_) }
+      none => every line in read { line.content is :blank | :pick(_) }
     }
   }
 
   claim (result == :emptied)
-    == (not is_faulty and every line in read { line is :blank | :depth(_) })
+    == (not is_faulty and every line in read { line.content is :blank | :depth(_) })
 
   // With too few picks, every line comes back as it was, below one line of ours.
   claim if not is_faulty and not locator.is_locatable(picks_in(read)) and result != :emptied {
     result is :refused(reopened) and {
       parts = reopened.bytes.parts('\n')
-      parts[0].starts_with(refusal_marker) and parts[1..] == typed.map(line => line.bytes) + [""]
+      parts[0].starts_with(refusal_marker)
+        and parts[1..] == read.map(line => line.text.bytes) + [""]
     }
   }
 
-  texts = typed_lines(text, mode)
-  lines = texts.map(line => picks.read_line(line))
+  lines = sheet_lines.read(text, mode)
   problems = List.filled_by(lines.size, at => problem_at(lines, at, network))
   if problems.any(problem => problem is not none) {
-    return :refused(join_lines(with_comments(texts, problems, network.stations)))
+    return :refused(sheet_lines.join(with_refusals(lines, problems, network.stations)))
   }
 
   edited = event_in(lines)
@@ -122,34 +120,17 @@ pub fn judge(text: Str, network: Network, mode: Mode) -> Verdict {
   if not locator.is_locatable(edited.picks) {
     reason =
       "an origin needs {min_arrivals} arrivals with a weight above 0, at {min_stations} stations"
-    return :refused("{refusal(reason)}\n{join_lines(texts)}")
+    return :refused("{refusal(reason)}\n{sheet_lines.join(lines.map(line => line.text))}")
   }
 
   :accepted(edited)
 }
 
-pub fn event_in(lines: [Line]) -> Event {
-  claim result.picks == picks_in(lines)
-  claim match result.depth {
-    some(km) => lines.has(:depth(km))
-    none => every line in lines { line is not :depth(_) }
-  }
-
-  depths = lines.filter_map(line => if line is :depth(km) { km } else { none })
-  Event { picks: picks_in(lines), depth: depths.first() }
-}
-
-pub fn picks_in(lines: [Line]) -> List<Pick> {
-  claim result.map(pick => Line.pick(pick)) == lines.filter(line => line is :pick(_))
-
-  lines.filter_map(line => if line is :pick(pick) { pick } else { none })
-}
-
-fn problem_at(lines: [Line], at: Size, network: Network) -> Problem? {
+fn problem_at(lines: [SheetLine], at: Size, network: Network) -> Problem? {
   require at < lines.size
   claim (result is not none) == offends(lines, at, network)
 
-  pick = match lines[at] {
+  pick = match lines[at].content {
     :blank => return none
     :malformed(reason) => return :malformed(reason)
     :depth(km) => return depth_problem(km, lines[..at], network.model)
@@ -158,20 +139,23 @@ fn problem_at(lines: [Line], at: Size, network: Network) -> Problem? {
 
   if not network.stations.lists(pick.id) { return :unknown_channel(pick.id) }
   if pick.id.phase == :s and later_p(lines, pick) is some(p) { return :before_p(p) }
-  if lines[..at].any(line => line is :pick(earlier) and earlier.id == pick.id) { return :repeated }
+  if lines[..at].any(line => line.content is :pick(earlier) and earlier.id == pick.id) {
+    return :repeated
+  }
+
   none
 }
 
-fn depth_problem(km: HeldKm, earlier: [Line], model: velocity.Model) -> Problem? {
-  if earlier.any(line => line is :depth(_) | :malformed(:depth)) { return :second_depth }
+fn depth_problem(km: HeldKm, earlier: [SheetLine], model: velocity.Model) -> Problem? {
+  if earlier.any(line => line.content is :depth(_) | :malformed(:depth)) { return :second_depth }
   if model.can_hold(km) { none } else { :malformed(:depth) }
 }
 
 // Finds a P that comes after this pick at its station, on any channel and with any weight.
-fn later_p(lines: [Line], pick: Pick) -> Pick? {
+fn later_p(lines: [SheetLine], pick: Pick) -> Pick? {
   for line in lines {
-    :pick(other) = line else continue
-    if other.time > pick.time and other.id.phase == :p and other.id.station == pick.id.station {
+    :pick(other) = line.content else continue
+    if other.id.phase == :p and other.time > pick.time and other.id.station == pick.id.station {
       return other
     }
   }
@@ -195,31 +179,23 @@ fn Problem.message(self, stations: Stations) -> Text {
   }
 }
 
-fn with_comments(texts: [Text], problems: [Problem?], stations: Stations) -> List<Text> {
-  require texts.size == problems.size
-  claim result.size == texts.size
-  claim every at, text in texts {
-    if not text.has('\n') { not result[at].has('\n') }
+fn with_refusals(lines: [SheetLine], problems: [Problem?], stations: Stations) -> List<Text> {
+  require lines.size == problems.size
+  claim result.size == lines.size
+  claim every at, line in lines {
+    if not line.text.has('\n') { not result[at].has('\n') }
   }
 
-  claim every at in 0..texts.size {
+  claim every at, line in lines {
     if problems[at] is none {
-      result[at] == texts[at]
+      result[at] == line.text
     } else {
-      result[at].starts_with("{texts[at]}  {refusal_marker}")
+      result[at].starts_with("{line.text}  {refusal_marker}")
     }
   }
 
-  List.filled_by(texts.size, at => match problems[at] {
-    some(problem) => "{texts[at]}  {refusal(problem.message(stations))}"
-    none => texts[at]
-  })
-}
-
-pub fn join_lines(lines: [Text]) -> Text {
-  claim if lines.size > 0 and every line in lines { not line.has('\n') } {
-    result.bytes.parts('\n') == lines.map(line => line.bytes) + [""]
-  }
-
-  lines.join("\n") + "\n"
+  sheet_lines.annotated(
+    lines,
+    at => problems[at].map(problem => refusal(problem.message(stations))),
+  )
 }
